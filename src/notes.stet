@@ -1,0 +1,72 @@
+// A set of notes, and how two such sets are merged. A merge gives the same texts in any order and
+// however often it's repeated, so files may arrive late, twice or inside a snapshot.
+import ./counts { Counts, is_at_least }
+
+// What one edit made of a note. A deletion is a version too, so that a note can only go away
+// because someone deleted it.
+pub data Version {
+  author: Text,
+  seen: Counts,  // the edits of this note that its author knew of, including this one
+  text: Text?,   // none for a deletion
+}
+
+// A note has several versions if they were written without knowledge of each other.
+pub data Note { versions: List<Version> = [] }
+
+pub data Notes { by_title: Map<Text, Note> = Map() }
+
+// A text that the user sees, and the device that wrote it.
+pub data Wording { author: Text, text: Text }
+
+fn Note.add(edit self, version: Version) {
+  if @versions.any(held => held.seen.includes(version.seen)) { return }
+  @versions.retain(held => not version.seen.includes(held.seen))
+  @versions.push(version)
+}
+
+pub fn Notes.add(edit self, title: Str, version: Version) {
+  @by_title.get_or_insert(title, Note {}).add(version)
+}
+
+pub fn Notes.merge(edit self, other: Notes) {
+  for title, note in other.by_title {
+    for version in note.versions { @add(title, version) }
+  }
+}
+
+// Returns a version that replaces all those that are held of this note.
+pub fn Notes.next_version(self, title: Str, author: Str, take text: Text?) -> Version {
+  var seen = Counts {}
+  if @by_title.get(title) is some(note) {
+    for version in note.versions { seen.raise_all(version.seen) }
+  }
+
+  seen.raise(author, seen.of(author) + 1)
+  Version { author, seen, text }
+}
+
+// A note has no wordings if it's deleted or unknown, and several if it has a conflict. Devices that
+// happened to write the same text have no conflict.
+pub fn Notes.wordings(self, title: Str) -> List<Wording> {
+  note = @by_title.get(title) else return []
+  var wordings = List<Wording>()
+  for version in note.versions.sorted_by(version => version.author[..]) {
+    text = version.text else continue
+    if not wordings.any(held => held.text == text) {
+      wordings.push(Wording { author: version.author, text })
+    }
+  }
+
+  wordings
+}
+
+// The notes as the user sees them, in order of their titles.
+pub fn Notes.shown(self) -> List<(Text, List<Wording>)> {
+  var shown = List<(Text, List<Wording>)>()
+  for title in @by_title.keys().sorted() {
+    wordings = @wordings(title)
+    if not wordings.is_empty() { shown.push((title, wordings)) }
+  }
+
+  shown
+}
