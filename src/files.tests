@@ -1,0 +1,40 @@
+import ./names
+
+fn named(path: Str) -> Name { names.parse(path) else panic("the test's path is valid") }
+
+fn notes_of(edits: [(Text, Text?)]) -> Notes {
+  var notes = Notes {}
+  for (title, text) in edits { notes.add(title, notes.next_version(title, "phone", text)) }
+  notes
+}
+
+fn sample() -> List<u8> {
+  encode(named("changes/phone/1/try-1"), notes_of([("list", "milk"), ("old", none)]))
+}
+
+test "any titles and texts read back exactly" (edits: List<(Text, Text?)>) {
+  name = named("snapshots/phone/1/phone=1")
+  expect decode(name, encode(name, notes_of(edits))) == notes_of(edits)
+}
+
+test "a file that's cut short anywhere is refused" {
+  file = sample()
+  for size in 0..file.size {
+    expect decode(named("changes/phone/1/try-1"), file[..size]) is none
+  }
+}
+
+test "a file with any bit flipped is refused" {
+  for at in 0..sample().size {
+    for bit in 0..8 {
+      var file = sample()
+      file[at] ^= u8(1 << bit)
+      expect decode(named("changes/phone/1/try-1"), file) is none
+    }
+  }
+}
+
+test "a file under another name is refused" {
+  expect decode(named("changes/phone/1/try-1"), sample()) is not none
+  expect decode(named("changes/phone/2/try-1"), sample()) is none
+}
