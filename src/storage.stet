@@ -1,0 +1,59 @@
+// Simulated file storage. It knows nothing of notes, and its listings lag behind its files.
+import sorted { SortedMap, SortedSet }
+import ./requests { Reply, Request }
+
+pub type Storage {
+  pub readonly files: Map<Text, List<u8>> = Map(),
+  pub readonly used_bytes: Int = 0,
+  pub readonly peak_bytes: Int = 0,
+  index: SortedSet<Text> = SortedSet.new(),                 // what a listing is made from
+  refreshes: SortedMap<Int, List<Text>> = SortedMap.new(),  // paths to index again, by tick
+  hidden: Set<Text> = Set(),
+}
+
+pub fn Storage.new() -> Storage { Storage {} }
+
+// Carries out a request at the tick `now`. A put or a delete takes effect at once, but listings
+// may not show that for another `lag` ticks.
+pub fn Storage.handle(edit self, request: Request, now: Int, lag: Int) -> Reply {
+  @refresh_index(now)
+  match request {
+    :put(path, contents) => {
+      @remove(path)
+      @files[path] = contents
+      @used_bytes += contents.size
+      @peak_bytes = max(@peak_bytes, @used_bytes)
+      @refreshes.get_or_insert(now + lag, []).push(path)
+      :done
+    }
+    :list => :listing(@index.keys().filter(path => not @is_hidden(path)))
+    :get(path) => if @files.get(path) is some(contents) { :contents(contents) } else { :not_found }
+    :delete(path) => {
+      @remove(path)
+      @refreshes.get_or_insert(now + lag, []).push(path)
+      :done
+    }
+  }
+}
+
+fn Storage.remove(edit self, path: Str) {
+  if @files.swap_remove(path) is some(contents) { @used_bytes -= contents.size }
+}
+
+fn Storage.refresh_index(edit self, now: Int) {
+  while @refreshes.first() is some(next) and next.key <= now {
+    due = @refreshes.pop_first() else panic("there's a first entry")
+    for path in due.value {
+      _ = if @files.has(path) { @index.add(path) } else { @index.remove(path) }
+    }
+  }
+}
+
+// Leaves a file, or everything in a folder, out of listings until `unhide`.
+pub fn Storage.hide(edit self, path: Str) { @hidden.add(path.trim_suffix("/")) }
+
+pub fn Storage.unhide(edit self) { @hidden.clear() }
+
+fn Storage.is_hidden(self, path: Str) -> Bool {
+  @hidden.any(hidden => path == hidden or path.starts_with("{hidden}/"))
+}
