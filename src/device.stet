@@ -1,0 +1,184 @@
+// The rules that each device follows. A device does no input or output itself: `request` says what
+// it wants to ask of storage next, and `receive` gives it the reply.
+//
+// A sync lists the files, downloads those that are new, and uploads the device's own edits.
+import ./counts { Number }
+import ./files
+import ./history { FileId, History }
+import ./names { ChangesName, Name }
+import ./notes { Notes }
+import ./requests { Reply, Request }
+
+// A job gives up after this many setbacks in a row. The next one takes up what it left.
+const patience = 5
+
+// All but `activity` is on the device's own disk, and survives a crash.
+pub type Device {
+  pub readonly name: Text,
+  pub readonly notes: Notes = Notes {},  // what the user sees: all that was read or written here
+  history: History = History.new(),
+  drafts: Notes = Notes {},  // edits that aren't in a change file yet
+  outgoing: Outgoing? = none,
+  pub readonly activity: Activity = :idle,
+}
+
+// A change file that hasn't been read back from storage yet. Its notes never change, since an
+// upload that seemed to fail may have been read by someone.
+data Outgoing { number: Number, notes: Notes, attempts: Int }
+
+pub type Activity = idle | busy(Job) | gave_up(Goal) | crashed(Goal)
+pub type Goal = sync
+pub type Job { pub readonly goal: Goal, stage: Stage, setbacks: Int }
+
+// The queues are worked from the end.
+type Stage =
+  | listing
+  | downloading(Downloads)
+  | putting(Name, contents: List<u8>)
+  | checking_changes(ChangesName)
+
+type Downloads = List<Name> where it.size > 0
+
+// What a reply leads to.
+type Next = advance(Stage) | setback(Stage) | carry_on(Stage) | finish
+
+pub fn Device.new(name: Str) -> Device { Device { name } }
+
+pub fn Device.write(edit self, title: Str, text: Str) { @change(title, text) }
+
+// Returns false if the device shows no such note.
+pub fn Device.delete(edit self, title: Str) -> Bool {
+  if @notes.wordings(title).is_empty() { return false }
+  @change(title, none)
+  true
+}
+
+fn Device.change(edit self, title: Str, take text: Text?) {
+  version = @notes.next_version(title, @name, text)
+  @notes.add(title, version)
+  @drafts.add(title, version)
+}
+
+pub fn Device.is_busy(self) -> Bool { @activity is :busy(_) }
+
+// Other devices' change files that this one knows it hasn't read.
+pub fn Device.missing(self) -> List<FileId> {
+  @history.missing().filter(file => file.author != @name)
+}
+
+// The titles of the notes with an edit that isn't known to have reached storage.
+pub fn Device.unsent(self) -> List<Text> {
+  var titles = Set.of(@drafts.by_title.keys())
+  if @outgoing is some(outgoing) { titles.extend(outgoing.notes.by_title.keys()) }
+  titles.keys().sorted()
+}
+
+pub fn Device.start(edit self, goal: Goal) {
+  require not @is_busy()
+
+  @activity = :busy(Job { goal, stage: :listing, setbacks: 0 })
+}
+
+pub fn Device.crash(edit self) {
+  if @activity is :busy(job) { @activity = :crashed(job.goal) }
+}
+
+// Returns none if the device has no job.
+pub fn Device.request(self) -> Request? {
+  :busy(job) = @activity else return none
+  match job.stage {
+    :listing => :list
+    :downloading(queue) => :get(queue[queue.size - 1].path())
+    :putting(name, contents) => :put(name.path(), contents)
+    :checking_changes(file) => :get(Name.changes(file).path())
+  }
+}
+
+// Takes the reply to the latest `request`.
+pub fn Device.receive(edit self, reply: Reply) {
+  require @is_busy()
+
+  :busy(job) = replace(edit @activity, :idle) else panic("the device is busy")
+  Job { goal, stage, setbacks } = take job
+  @activity = match @after(stage, reply) {
+    :advance(next) => :busy(Job { goal, stage: next, setbacks: 0 })
+    :carry_on(next) => :busy(Job { goal, stage: next, setbacks })
+    :setback(_) if setbacks + 1 >= patience => :gave_up(goal)
+    :setback(next) => :busy(Job { goal, stage: next, setbacks: setbacks + 1 })
+    :finish => :idle
+  }
+}
+
+fn Device.after(edit self, take stage: Stage, reply: Reply) -> Next {
+  // A put isn't repeated, or believed. Whatever its reply, the file is read back.
+  if reply is :failed and stage is not :putting(_, _) { return :setback(stage) }
+  match take stage {
+    :listing => @download(@plan_downloads(listed_names(reply)))
+    :downloading(queue) => {
+      var rest: List<Name> = queue
+      name = rest.pop() else panic("the queue isn't empty")
+
+      // A file that's gone or damaged is passed over, and its changes stay missing for now.
+      _ = @read(name, reply)
+      @download(rest)
+    }
+    :putting(name, _) => {
+      :changes(file) = name else panic("only change files are put")
+      :carry_on(:checking_changes(file))
+    }
+    :checking_changes(file) => if @read(:changes(file), reply) {
+      @upload()
+    } else {
+      :setback(@put_changes())
+    }
+  }
+}
+
+fn listed_names(reply: Reply) -> List<Name> {
+  :listing(paths) = reply else panic("storage answers a list with a listing")
+  paths.filter_map(path => names.parse(path))
+}
+
+// The widest snapshot is read first, since it may make the other files needless.
+fn Device.plan_downloads(edit self, listed: [Name]) -> List<Name> {
+  for name in listed { @history.hear_of(name) }
+  listed.filter(name => @history.lacks(name)).sorted_by(name => match name {
+    :changes(file) => -file.number
+    :snapshot(file) => file.covers.by_device.values().sum(count => Int(count))
+  })
+}
+
+fn Device.download(edit self, take queue: List<Name>) -> Next {
+  while queue.last() is some(name) and not @history.lacks(name) { _ = queue.pop() }
+  if queue.is_empty() { @upload() } else { :advance(:downloading(queue)) }
+}
+
+// Takes in a file, and returns whether the reply held a whole one.
+fn Device.read(edit self, name: Name, reply: Reply) -> Bool {
+  :contents(contents) = reply else return false
+  notes = files.decode(name, contents) else return false
+  @notes.merge(notes)
+  @history.take_in(name, notes)
+  if @outgoing is some(outgoing) and outgoing.number <= @history.covers.of(@name) {
+    @outgoing = none
+  }
+
+  true
+}
+
+fn Device.upload(edit self) -> Next {
+  if @outgoing is none and not @drafts.by_title.is_empty() {
+    number = @history.covers.of(@name) + 1
+    @outgoing = Outgoing { number, notes: replace(edit @drafts, Notes {}), attempts: 0 }
+  }
+
+  if @outgoing is none { :finish } else { :advance(@put_changes()) }
+}
+
+fn Device.put_changes(edit self) -> Stage {
+  edit outgoing = @outgoing else panic("a change file is waiting to be sent")
+  outgoing.attempts += 1
+  name =
+    Name.changes(ChangesName { author: @name, number: outgoing.number, attempt: outgoing.attempts })
+  :putting(name, files.encode(name, outgoing.notes))
+}

@@ -1,0 +1,117 @@
+import ./network { Fault, Mishap, Network }
+import ./requests { Operation }
+
+fn Device.step(edit self, edit network: Network) {
+  request = @request() else return
+  @receive(network.send(@name, request).reply)
+}
+
+fn Device.finish(edit self, edit network: Network) {
+  while @is_busy() { @step(edit network) }
+}
+
+fn Device.run(edit self, goal: Goal, edit network: Network) {
+  @start(goal)
+  @finish(edit network)
+}
+
+fn Device.texts(self) -> List<Text> {
+  @notes.shown().flat_map(((title, wordings)) => wordings.map(wording => "{title}={wording.text}"))
+}
+
+fn Network.paths(self) -> List<Text> { @storage.files.keys().sorted() }
+
+fn Network.fail_next(edit self, device: Str, operation: Operation, fault: Fault) {
+  @plan(device, operation, Mishap { fault, late_by: 10 })
+}
+
+// What a device that joins now would show.
+fn Network.newcomer_texts(self) -> List<Text> {
+  var network = copy self, newcomer = Device.new("newcomer")
+  newcomer.run(:sync, edit network)
+  newcomer.texts()
+}
+
+// A phone that has sent a change file for each title.
+fn phone_with(titles: [Str], edit network: Network) -> Device {
+  var phone = Device.new("phone")
+  for title in titles {
+    phone.write(title, "1")
+    phone.run(:sync, edit network)
+  }
+
+  phone
+}
+
+test "edits and deletions travel in numbered files" {
+  var network = Network.new(1), laptop = Device.new("laptop")
+  var phone = phone_with(["a", "b"], edit network)
+  laptop.run(:sync, edit network)
+  expect laptop.delete("a") and not laptop.delete("a")
+  laptop.write("b", "2")
+  expect laptop.unsent() == ["a", "b"]
+  laptop.run(:sync, edit network)
+  phone.run(:sync, edit network)
+  expect phone.texts() == ["b=2"] and laptop.unsent().is_empty()
+  expect network.paths()
+    == ["changes/laptop/1/try-1", "changes/phone/1/try-1", "changes/phone/2/try-1"]
+}
+
+test "an empty listing deletes nothing, and nothing is sent again" {
+  var network = Network.new(1)
+  var phone = phone_with(["a"], edit network)
+  network.hide("changes")
+  phone.run(:sync, edit network)
+  expect phone.texts() == ["a=1"] and network.paths() == ["changes/phone/1/try-1"]
+}
+
+test "a gap in the numbers is a missing file, and the later files are still read" {
+  var network = Network.new(1), laptop = Device.new("laptop")
+  _ = phone_with(["a", "b", "c"], edit network)
+  network.hide("changes/phone/2")
+  laptop.run(:sync, edit network)
+  expect laptop.texts() == ["a=1", "c=1"]
+  expect laptop.missing() == [FileId { author: "phone", number: 2 }]
+  network.unhide()
+  laptop.run(:sync, edit network)
+  expect laptop.texts() == ["a=1", "b=1", "c=1"] and laptop.missing().is_empty()
+}
+
+test "an edit arrives whatever happens to a request" {
+  var network = Network.new(1)
+  network.fail_next("phone", each(Operation.all), each(Fault.all))
+  phone = phone_with(["a"], edit network)
+  _ = network.wait(10)
+  expect phone.unsent().is_empty() and network.newcomer_texts() == ["a=1"]
+}
+
+test "a torn upload is sent again under a new name" {
+  var network = Network.new(1)
+  network.fail_next("phone", :put, :tear)
+  _ = phone_with(["a"], edit network)
+  expect network.paths() == ["changes/phone/1/try-1", "changes/phone/1/try-2"]
+}
+
+test "a crash at any point of a sync loses neither the edit before it nor the one after" {
+  var network = Network.new(1), phone = Device.new("phone"), laptop = Device.new("laptop")
+  phone.write("a", "1")
+  phone.start(:sync)
+  for _ in 0..each(0..4) { phone.step(edit network) }
+  phone.crash()
+  laptop.run(:sync, edit network)
+  if each(true, false) { network.hide("changes") }
+  phone.write("b", "1")
+  phone.run(:sync, edit network)
+  network.unhide()
+  laptop.run(:sync, edit network)
+  expect laptop.texts() == ["a=1", "b=1"]
+}
+
+test "a sync gives up on storage that keeps failing, and the next one carries on" {
+  var network = Network.new(1)
+  for _ in 0..patience { network.fail_next("phone", :put, :drop) }
+  var phone = phone_with(["a"], edit network)
+  expect phone.activity is :gave_up(:sync) and phone.unsent() == ["a"]
+  phone.run(:sync, edit network)
+  expect phone.activity is :idle and network.newcomer_texts() == ["a=1"]
+}
