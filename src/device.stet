@@ -1,11 +1,13 @@
 // The rules that each device follows. A device does no input or output itself: `request` says what
 // it wants to ask of storage next, and `receive` gives it the reply.
 //
-// A sync lists the files, downloads those that are new, and uploads the device's own edits.
+// A sync lists the files, downloads those that are new, and uploads the device's own edits. A
+// compaction syncs, puts a snapshot, reads it back, lists again and deletes what it supersedes.
+import ./compaction { Clearing, Verified }
 import ./counts { Number }
 import ./files
 import ./history { FileId, History }
-import ./names { ChangesName, Name }
+import ./names { ChangesName, Name, SnapshotName }
 import ./notes { Notes }
 import ./requests { Reply, Request }
 
@@ -19,6 +21,7 @@ pub type Device {
   history: History = History.new(),
   drafts: Notes = Notes {},  // edits that aren't in a change file yet
   outgoing: Outgoing? = none,
+  generation: Size = 0,  // the highest of any snapshot that was listed or put here
   pub readonly activity: Activity = :idle,
 }
 
@@ -27,20 +30,23 @@ pub type Device {
 data Outgoing { number: Number, notes: Notes, attempts: Int }
 
 pub type Activity = idle | busy(Job) | gave_up(Goal) | crashed(Goal)
-pub type Goal = sync
+pub type Goal = sync | compact
 pub type Job { pub readonly goal: Goal, stage: Stage, setbacks: Int }
 
-// The queues are worked from the end.
 type Stage =
   | listing
   | downloading(Downloads)
   | putting(Name, contents: List<u8>)
   | checking_changes(ChangesName)
+  | checking_snapshot(SnapshotName)
+  | listing_again(Verified)
+  | clearing(Clearing)
 
+// The next one is at the end.
 type Downloads = List<Name> where it.size > 0
 
 // What a reply leads to.
-type Next = advance(Stage) | setback(Stage) | carry_on(Stage) | finish
+type Next = advance(Stage) | setback(Stage) | carry_on(Stage) | synced | finish
 
 pub fn Device.new(name: Str) -> Device { Device { name } }
 
@@ -87,10 +93,12 @@ pub fn Device.crash(edit self) {
 pub fn Device.request(self) -> Request? {
   :busy(job) = @activity else return none
   match job.stage {
-    :listing => :list
+    :listing | :listing_again(_) => :list
     :downloading(queue) => :get(queue[queue.size - 1].path())
     :putting(name, contents) => :put(name.path(), contents)
     :checking_changes(file) => :get(Name.changes(file).path())
+    :checking_snapshot(file) => :get(Name.snapshot(file).path())
+    :clearing(clearing) => :delete(clearing.next_file().path())
   }
 }
 
@@ -105,7 +113,9 @@ pub fn Device.receive(edit self, reply: Reply) {
     :carry_on(next) => :busy(Job { goal, stage: next, setbacks })
     :setback(_) if setbacks + 1 >= patience => :gave_up(goal)
     :setback(next) => :busy(Job { goal, stage: next, setbacks: setbacks + 1 })
-    :finish => :idle
+    :synced if goal is :compact and not @history.covers.by_device.is_empty() =>
+      :busy(Job { goal, stage: @put_snapshot(), setbacks: 0 })
+    :synced | :finish => :idle
   }
 }
 
@@ -122,15 +132,18 @@ fn Device.after(edit self, take stage: Stage, reply: Reply) -> Next {
       _ = @read(name, reply)
       @download(rest)
     }
-    :putting(name, _) => {
-      :changes(file) = name else panic("only change files are put")
-      :carry_on(:checking_changes(file))
+    :putting(name, _) => match name {
+      :changes(file) => :carry_on(:checking_changes(file))
+      :snapshot(file) => :carry_on(:checking_snapshot(file))
     }
     :checking_changes(file) => if @read(:changes(file), reply) {
       @upload()
     } else {
       :setback(@put_changes())
     }
+    :checking_snapshot(file) => @check_snapshot(file, reply)
+    :listing_again(snapshot) => clear(Clearing.plan(snapshot, listed_names(reply)))
+    :clearing(clearing) => clear(clearing.rest())
   }
 }
 
@@ -141,7 +154,11 @@ fn listed_names(reply: Reply) -> List<Name> {
 
 // The widest snapshot is read first, since it may make the other files needless.
 fn Device.plan_downloads(edit self, listed: [Name]) -> List<Name> {
-  for name in listed { @history.hear_of(name) }
+  for name in listed {
+    @history.hear_of(name)
+    if name is :snapshot(file) { @generation = max(@generation, file.generation) }
+  }
+
   listed.filter(name => @history.lacks(name)).sorted_by(name => match name {
     :changes(file) => -file.number
     :snapshot(file) => file.covers.by_device.values().sum(count => Int(count))
@@ -172,7 +189,7 @@ fn Device.upload(edit self) -> Next {
     @outgoing = Outgoing { number, notes: replace(edit @drafts, Notes {}), attempts: 0 }
   }
 
-  if @outgoing is none { :finish } else { :advance(@put_changes()) }
+  if @outgoing is none { :synced } else { :advance(@put_changes()) }
 }
 
 fn Device.put_changes(edit self) -> Stage {
@@ -181,4 +198,23 @@ fn Device.put_changes(edit self) -> Stage {
   name =
     Name.changes(ChangesName { author: @name, number: outgoing.number, attempt: outgoing.attempts })
   :putting(name, files.encode(name, outgoing.notes))
+}
+
+// A new generation gives the snapshot a new name, and lets it replace a damaged one that covers the
+// same changes.
+fn Device.put_snapshot(edit self) -> Stage {
+  @generation += 1
+  covers = @history.covers
+  name = Name.snapshot(SnapshotName { author: @name, generation: @generation, covers })
+  :putting(name, files.encode(name, @history.notes))
+}
+
+fn Device.check_snapshot(edit self, name: SnapshotName, reply: Reply) -> Next {
+  :contents(contents) = reply else return :setback(@put_snapshot())
+  snapshot = compaction.verify(name, contents, @history) else return :setback(@put_snapshot())
+  :advance(:listing_again(snapshot))
+}
+
+fn clear(take clearing: Clearing?) -> Next {
+  if clearing is some(rest) { :advance(:clearing(rest)) } else { :finish }
 }

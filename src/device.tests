@@ -115,3 +115,117 @@ test "a sync gives up on storage that keeps failing, and the next one carries on
   phone.run(:sync, edit network)
   expect phone.activity is :idle and network.newcomer_texts() == ["a=1"]
 }
+
+test "compaction leaves one snapshot, with the same notes" {
+  var network = Network.new(1), laptop = Device.new("laptop")
+  var phone = phone_with(["a", "b", "c"], edit network)
+  laptop.run(:sync, edit network)
+  expect phone.delete("b")
+  phone.run(:compact, edit network)
+  expect network.paths() == ["snapshots/phone/1/phone=4"]
+  laptop.run(:sync, edit network)
+  for texts in [phone.texts(), laptop.texts(), network.newcomer_texts()] {
+    expect texts == ["a=1", "c=1"]
+  }
+}
+
+test "there's no snapshot of nothing" {
+  var network = Network.new(1), phone = Device.new("phone")
+  phone.run(:compact, edit network)
+  expect phone.activity is :idle and network.paths().is_empty()
+}
+
+test "compaction keeps the files from a gap onward" {
+  var network = Network.new(1), laptop = Device.new("laptop")
+  _ = phone_with(["a", "b", "c"], edit network)
+  network.hide("changes/phone/2")
+  laptop.run(:compact, edit network)
+  expect network.paths()
+    == ["changes/phone/2/try-1", "changes/phone/3/try-1", "snapshots/laptop/1/phone=1"]
+}
+
+test "nothing is deleted for a snapshot that didn't arrive whole" {
+  var network = Network.new(1), laptop = Device.new("laptop")
+  var phone = phone_with(["a"], edit network)
+  fault = each(Fault.tear, Fault.drop, Fault.delay)
+  for _ in 0..patience { network.fail_next("phone", :put, fault) }
+  phone.run(:compact, edit network)
+  expect phone.activity is :gave_up(:compact) and network.paths().has("changes/phone/1/try-1")
+
+  // The laptop's snapshot clears out the phone's, though it loses on its author's name.
+  _ = network.wait(10)
+  laptop.run(:compact, edit network)
+  expect network.paths().size == 1 and network.newcomer_texts() == ["a=1"]
+}
+
+test "a whole file with the wrong notes isn't a verified snapshot" {
+  var network = Network.new(1)
+  var phone = phone_with(["a"], edit network)
+  phone.start(:compact)
+  for _ in 0..2 { phone.step(edit network) }
+  :get(path) = phone.request() else panic("the snapshot is read back")
+  name = names.parse(path) else panic("the phone wrote this path")
+  _ = network.send("vandal", :put(path, files.encode(name, Notes {})))
+  phone.finish(edit network)
+  expect network.paths() == ["snapshots/phone/2/phone=1"] and network.newcomer_texts() == ["a=1"]
+}
+
+test "an edit during a compaction waits for the next sync" {
+  var network = Network.new(1)
+  var phone = phone_with(["a"], edit network)
+  phone.start(:compact)
+  for _ in 0..each(1..5) { phone.step(edit network) }
+  phone.write("a", "2")
+  phone.finish(edit network)
+  expect phone.texts() == ["a=2"] and network.newcomer_texts() == ["a=1"]
+  phone.run(:sync, edit network)
+  expect network.newcomer_texts() == ["a=2"]
+}
+
+test "a file that isn't ours is left alone" {
+  var network = Network.new(1)
+  var phone = phone_with(["a"], edit network)
+  _ = network.send("camera", :put("holiday.jpg", [1]))
+  phone.run(:compact, edit network)
+  expect network.paths() == ["holiday.jpg", "snapshots/phone/1/phone=1"]
+}
+
+// Tries every order of the two devices' remaining requests, and returns how many there were. Each
+// point on the way is also where both might crash.
+fn explore(network: Network, devices: [Device], expected: [Text]) -> Int {
+  expect network.newcomer_texts() == expected
+  var orders = 0
+  for at, device in devices {
+    if not device.is_busy() { continue }
+    var next_network = copy network, next_devices = copy devices
+    next_devices[at].step(edit next_network)
+    orders += explore(next_network, next_devices, expected)
+  }
+
+  max(orders, 1)
+}
+
+test "two devices can compact at once, in every order" {
+  set_time_limit(120s)
+  var network = Network.new(1), laptop = Device.new("laptop")
+  var phone = phone_with(["a"], edit network)
+  laptop.run(:sync, edit network)
+
+  // The snapshots cover the same changes, or the phone's covers more, or each has one of its own.
+  writers = each(0..3)
+  network.hide("changes")
+  var devices: List<Device> = [phone, laptop], expected: List<Text> = ["a=1"]
+  for at, title in ["b", "c"] {
+    if at < writers {
+      devices[at].write(title, "1")
+      devices[at].run(:sync, edit network)
+      expected.push("{title}=1")
+    }
+
+    devices[at].start(:compact)
+    devices[at].step(edit network)
+  }
+
+  network.unhide()
+  expect explore(network, devices, expected) > 100
+}
