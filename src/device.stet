@@ -30,7 +30,12 @@ pub type Device {
 data Outgoing { number: Number, notes: Notes, attempts: Int }
 
 pub type Activity = idle | busy(Job) | gave_up(Goal) | crashed(Goal)
-pub type Goal = sync | compact
+
+pub table Goal | noun: Str {
+  sync         | "sync"
+  compact      | "compaction"
+}
+
 pub type Job { pub readonly goal: Goal, stage: Stage, setbacks: Int }
 
 type Stage =

@@ -1,0 +1,92 @@
+// Describes the devices and the storage, as lines of text. Titles and texts are quoted as in JSON,
+// so that every character of them can be seen.
+import json { quote }
+import ./device { Device }
+import ./files
+import ./names
+import ./network { Exchange, Network }
+import ./requests { Reply, Request }
+
+pub fn of_world(devices: Map<Text, Device>, network: Network) -> List<Text> {
+  var lines: List<Text> = ["== report at tick {network.now}"]
+  for _, device in devices { lines.append(of_device(device)) }
+  lines + of_storage(network)
+}
+
+fn of_device(device: Device) -> List<Text> {
+  notes = device.notes.shown()
+  var lines: List<Text> = [
+    "{device.name}: {notes.size.with_noun("note", "notes")}{of_activity(device)}",
+  ]
+  for (title, wordings) in notes {
+    if wordings is [only] {
+      lines.push("  {quote(title)} = {quote(only.text)}")
+    } else {
+      lines.push("  {quote(title)} has a conflict")
+      for wording in wordings {
+        lines.push("    from {wording.author}: {quote(wording.text)}")
+      }
+    }
+  }
+
+  unsent = device.unsent().map(title => quote(title))
+  if not unsent.is_empty() { lines.push("  unconfirmed edits: {unsent.join(", ")}") }
+  missing = device.missing().map(file => "changes/{file.author}/{file.number}")
+  lines.push("  missing files: {if missing.is_empty() { "none" } else { missing.join(", ") }}")
+  lines
+}
+
+fn of_activity(device: Device) -> Text {
+  match device.activity {
+    :idle => ""
+    :busy(job) => " (its {job.goal.noun} is under way)"
+    :gave_up(goal) => " (its last {goal.noun} gave up)"
+    :crashed(goal) => " (its last {goal.noun} crashed)"
+  }
+}
+
+// This shows what storage really holds, and not what a listing would say.
+fn of_storage(network: Network) -> List<Text> {
+  storage = network.storage
+  count = storage.files.size.with_noun("file", "files")
+  var lines: List<Text> = [
+    "storage: {count}, {of_size(storage.used_bytes)} (peak {of_size(storage.peak_bytes)})",
+  ]
+  for path in storage.files.keys().sorted() {
+    contents = storage.files[path]
+    is_whole = names.parse(path) is some(name) and files.decode(name, contents) is not none
+    lines.push("  {path}: {of_size(contents.size)}{if is_whole { "" } else { ", damaged" }}")
+  }
+
+  if network.late_count() > 0 {
+    lines.push("network: {network.late_count().with_noun("request", "requests")} still to arrive")
+  }
+
+  lines
+}
+
+fn of_size(size: Int) -> Text { size.with_noun("byte", "bytes") }
+
+pub fn of_exchange(request: Request, exchange: Exchange) -> Text {
+  fault = if exchange.fault is some(fault) { " [{fault.word}]" } else { "" }
+  "{of_request(request)} -> {of_reply(exchange.reply)}{fault}"
+}
+
+pub fn of_request(request: Request) -> Text {
+  match request {
+    :put(path, _) => "put {path}"
+    :list => "list"
+    :get(path) => "get {path}"
+    :delete(path) => "delete {path}"
+  }
+}
+
+fn of_reply(reply: Reply) -> Text {
+  match reply {
+    :done => "done"
+    :listing(paths) => paths.size.with_noun("file", "files")
+    :contents(contents) => of_size(contents.size)
+    :not_found => "not found"
+    :failed => "failed"
+  }
+}
