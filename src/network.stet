@@ -48,6 +48,14 @@ pub fn Network.hide(edit self, path: Str) { @storage.hide(path) }
 
 pub fn Network.unhide(edit self) { @storage.unhide() }
 
+// Ends every fault, lag and hiding from here on. What's already late still takes its time.
+pub fn Network.calm(edit self) {
+  @fault_rate = 0
+  @lag = Lag { least: 0, most: 0 }
+  @planned.clear()
+  @storage.unhide()
+}
+
 // How many requests are still on their way to storage.
 pub fn Network.late_count(self) -> Int { @late.iter().map((_, due) => due.size).sum() }
 

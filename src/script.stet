@@ -19,6 +19,7 @@ pub type Command =
   | lag(Lag)
   | hide(path: Text)
   | unhide
+  | calm
   | wait(Ticks)
   | report
 
@@ -43,6 +44,7 @@ table Verb | usage: Str {
   lag      | "lag TICKS [MOST-TICKS]"
   hide     | "hide PATH"
   unhide   | "unhide"
+  calm     | "calm"
   wait     | "wait TICKS"
   report   | "report"
 }
@@ -91,6 +93,7 @@ fn Parser.command(edit self, verb: Verb, words: [Text]) -> Command? {
     (:lag, [least, most]) => :lag(lag(least, most))
     (:hide, [path]) => :hide(path)
     (:unhide, []) => :unhide
+    (:calm, []) => :calm
     (:wait, [count]) => :wait(ticks(count))
     (:report, []) => :report
     else => none

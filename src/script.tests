@@ -28,6 +28,7 @@ test "each command is read" {
   expect command("lag 0 9") == :lag(Lag { least: 0, most: 9 })
   expect command("hide changes/a") == :hide("changes/a")
   expect command("unhide") == :unhide
+  expect command("calm") == :calm
   expect command("wait 5") == :wait(5)
   expect command("\treport  # a comment") == :report
 }

@@ -43,6 +43,7 @@ pub fn World.run(edit self, command: Command) -> List<Text> {
     :lag(lag) => @network.lag = lag
     :hide(path) => @network.hide(path)
     :unhide => @network.unhide()
+    :calm => @network.calm()
     :wait(ticks) => @wait(ticks)
     :report => @output.append(report.of_world(@devices, @network))
   }
