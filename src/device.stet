@@ -50,6 +50,8 @@ type Stage =
 // The next one is at the end.
 type Downloads = List<Name> where it.size > 0
 
+spec fn reads_changes(stage: Stage) -> Bool { stage is :downloading(_) | :checking_changes(_) }
+
 // What a reply leads to.
 type Next = advance(Stage) | setback(Stage) | carry_on(Stage) | synced | finish
 
@@ -96,6 +98,14 @@ pub fn Device.crash(edit self) {
 
 // Returns none if the device has no job.
 pub fn Device.request(self) -> Request? {
+  // A file is only deleted if a snapshot that this job has verified supersedes it.
+  claim if result is some(:delete(path)) {
+    @activity is :busy(job)
+      and job.stage is :clearing(clearing)
+      and path == clearing.next_file().path()
+      and clearing.snapshot.name.supersedes(clearing.next_file())
+  }
+
   :busy(job) = @activity else return none
   match job.stage {
     :listing | :listing_again(_) => :list
@@ -111,6 +121,17 @@ pub fn Device.request(self) -> Request? {
 pub fn Device.receive(edit self, reply: Reply) {
   require @is_busy()
 
+  // No listing, failure or file that's not found changes a note.
+  claim reply is :contents(_) or identical(@notes, old @notes)
+
+  // Nor does putting a snapshot, reading it back or clearing out files.
+  claim if old @activity is :busy(was) and not reads_changes(was.stage) {
+    identical(@notes, old @notes)
+  }
+
+  // Whatever it reads, each version of a note stays, or gives way to an edit that had seen it.
+  claim @notes.accounts_for(old @notes)
+
   :busy(job) = replace(edit @activity, :idle) else panic("the device is busy")
   Job { goal, stage, setbacks } = take job
   @activity = match @after(stage, reply) {
@@ -125,6 +146,9 @@ pub fn Device.receive(edit self, reply: Reply) {
 }
 
 fn Device.after(edit self, take stage: Stage, reply: Reply) -> Next {
+  claim (reply is :contents(_) and reads_changes(old stage)) or identical(@notes, old @notes)
+  claim @notes.accounts_for(old @notes)
+
   // A put isn't repeated, or believed. Whatever its reply, the file is read back.
   if reply is :failed and stage is not :putting(_, _) { return :setback(stage) }
   match take stage {
@@ -177,6 +201,9 @@ fn Device.download(edit self, take queue: List<Name>) -> Next {
 
 // Takes in a file, and returns whether the reply held a whole one.
 fn Device.read(edit self, name: Name, reply: Reply) -> Bool {
+  claim reply is :contents(_) or identical(@notes, old @notes)
+  claim @notes.accounts_for(old @notes)
+
   :contents(contents) = reply else return false
   notes = files.decode(name, contents) else return false
   @notes.merge(notes)

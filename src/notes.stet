@@ -18,17 +18,65 @@ pub data Notes { by_title: Map<Text, Note> = Map() }
 // A text that the user sees, and the device that wrote it.
 pub data Wording { author: Text, text: Text }
 
+// The note has exactly this version, or a later one whose author had seen it.
+pub spec fn Note.accounts_for(self, version: Version) -> Bool {
+  any held in @versions {
+    identical(held, version)
+      or (is_at_least(held.seen, version.seen) and not is_at_least(version.seen, held.seen))
+  }
+}
+
+pub spec fn Notes.accounts_for(self, earlier: Notes) -> Bool {
+  every title, was in earlier.by_title {
+    every version in was.versions {
+      @by_title.get(title) is some(note) and note.accounts_for(version)
+    }
+  }
+}
+
+spec fn Notes.holds(self, title: Text, version: Version) -> Bool {
+  @by_title.get(title) is some(note) and any held in note.versions { identical(held, version) }
+}
+
 fn Note.add(edit self, version: Version) {
+  claim every earlier: Version {
+    if (old self).accounts_for(earlier) { @accounts_for(earlier) }
+  }
+
   if @versions.any(held => held.seen.includes(version.seen)) { return }
   @versions.retain(held => not version.seen.includes(held.seen))
   @versions.push(version)
 }
 
 pub fn Notes.add(edit self, title: Str, version: Version) {
+  claim every earlier: Notes {
+    if (old self).accounts_for(earlier) { @accounts_for(earlier) }
+  }
+
+  claim every other: Text {
+    every held: Version {
+      if @holds(other, held) {
+        (old self).holds(other, held) or (other == title and identical(held, version))
+      }
+    }
+  }
+
   @by_title.get_or_insert(title, Note {}).add(version)
 }
 
 pub fn Notes.merge(edit self, other: Notes) {
+  // Each version stays, or gives way to a later edit that had seen it.
+  claim @accounts_for(old self)
+
+  // No version is made up, altered or moved to another note.
+  claim every title: Text {
+    every version: Version {
+      if @holds(title, version) {
+        (old self).holds(title, version) or other.holds(title, version)
+      }
+    }
+  }
+
   for title, note in other.by_title {
     for version in note.versions { @add(title, version) }
   }
