@@ -4,7 +4,7 @@
 // A sync lists the files, downloads those that are new, and uploads the device's own edits. A
 // compaction syncs, puts a snapshot, reads it back, lists again and deletes what it supersedes.
 import ./compaction { Clearing, Verified }
-import ./counts { Number }
+import ./counts { Counts, Number }
 import ./files
 import ./history { FileId, History }
 import ./names { ChangesName, Name, SnapshotName }
@@ -77,6 +77,11 @@ pub fn Device.is_busy(self) -> Bool { @activity is :busy(_) }
 // Other devices' change files that this one knows it hasn't read.
 pub fn Device.missing(self) -> List<FileId> {
   @history.missing().filter(file => file.author != @name)
+}
+
+// Other devices' change files, of those in storage, that this one doesn't know of.
+pub fn Device.unseen(self, stored: Counts) -> List<FileId> {
+  @history.unseen(stored).filter(file => file.author != @name)
 }
 
 // The titles of the notes with an edit that isn't known to have reached storage.

@@ -15,12 +15,7 @@ pub data FileId { author: Text, number: Number }
 
 pub fn History.new() -> History { History {} }
 
-pub fn History.hear_of(edit self, name: Name) {
-  match name {
-    :changes(file) => @heard_of.raise(file.author, file.number)
-    :snapshot(file) => @heard_of.raise_all(file.covers)
-  }
-}
+pub fn History.hear_of(edit self, name: Name) { @heard_of.raise_all(name.reach()) }
 
 pub fn History.has_read(self, file: FileId) -> Bool {
   file.number <= @covers.of(file.author) or @early.has(file)
@@ -62,14 +57,21 @@ fn History.catch_up(edit self, author: Str) {
 
 // The change files that must exist, since a listing showed them, a later one or a snapshot of them,
 // but that haven't been read.
-pub fn History.missing(self) -> List<FileId> {
-  var missing = List<FileId>()
-  for (author, highest) in @heard_of.in_order() {
+pub fn History.missing(self) -> List<FileId> { @unread(@heard_of) }
+
+// The change files among these that nothing has hinted at yet. Only the simulator can know them.
+pub fn History.unseen(self, stored: Counts) -> List<FileId> {
+  @unread(stored).filter(file => file.number > @heard_of.of(file.author))
+}
+
+fn History.unread(self, up_to: Counts) -> List<FileId> {
+  var unread = List<FileId>()
+  for (author, highest) in up_to.in_order() {
     for number in @covers.of(author) + 1..=highest {
       file = FileId { author, number }
-      if not @has_read(file) { missing.push(file) }
+      if not @has_read(file) { unread.push(file) }
     }
   }
 
-  missing
+  unread
 }

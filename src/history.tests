@@ -54,3 +54,12 @@ test "nothing is downloaded twice" {
 
   expect history.lacks(named("changes/phone/2/try-1"))
 }
+
+test "a file that nothing hints at is unseen, and not missing" {
+  var history = History.new()
+  history.read(2)
+  stored = named("changes/phone/3/try-1").reach()
+  expect history.missing_numbers() == [1]
+  expect history.unseen(stored) == [FileId { author: "phone", number: 3 }]
+  expect history.unseen(named("changes/phone/1/try-1").reach()).is_empty()
+}

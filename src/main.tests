@@ -34,6 +34,7 @@ test "the report has notes, conflicts, missing files, unconfirmed edits and stor
       "to do" = ""
       unconfirmed edits: "to do"
       missing files: none
+      unseen files: changes/laptop/1
     laptop: 1 note
       "plan" has a conflict
         from laptop: "swim"

@@ -23,6 +23,14 @@ pub fn Name.path(self) -> Text {
   }
 }
 
+// How many change files each device must have numbered, for a file with this name to exist.
+pub fn Name.reach(self) -> Counts {
+  match self {
+    :changes(file) => Counts { by_device: Map.of_pairs([(copy file.author, file.number)]) }
+    :snapshot(file) => file.covers
+  }
+}
+
 // Returns none for a path that no device would write. Such a file is never read or deleted.
 pub fn parse(path: Str) -> Name? {
   claim if result is some(name) { name.path() == path }

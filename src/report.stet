@@ -1,19 +1,26 @@
 // Describes the devices and the storage, as lines of text. Titles and texts are quoted as in JSON,
 // so that every character of them can be seen.
 import json { quote }
+import ./counts { Counts }
 import ./device { Device }
 import ./files
+import ./history { FileId }
 import ./names
 import ./network { Exchange, Network }
 import ./requests { Reply, Request }
 
 pub fn of_world(devices: Map<Text, Device>, network: Network) -> List<Text> {
+  var stored = Counts {}
+  for path, _ in network.storage.files {
+    if names.parse(path) is some(name) { stored.raise_all(name.reach()) }
+  }
+
   var lines: List<Text> = ["== report at tick {network.now}"]
-  for _, device in devices { lines.append(of_device(device)) }
+  for _, device in devices { lines.append(of_device(device, stored)) }
   lines + of_storage(network)
 }
 
-fn of_device(device: Device) -> List<Text> {
+fn of_device(device: Device, stored: Counts) -> List<Text> {
   notes = device.notes.shown()
   var lines: List<Text> = [
     "{device.name}: {notes.size.with_noun("note", "notes")}{of_activity(device)}",
@@ -31,9 +38,14 @@ fn of_device(device: Device) -> List<Text> {
 
   unsent = device.unsent().map(title => quote(title))
   if not unsent.is_empty() { lines.push("  unconfirmed edits: {unsent.join(", ")}") }
-  missing = device.missing().map(file => "changes/{file.author}/{file.number}")
-  lines.push("  missing files: {if missing.is_empty() { "none" } else { missing.join(", ") }}")
+  lines.push("  missing files: {of_files(device.missing())}")
+  unseen = device.unseen(stored)
+  if not unseen.is_empty() { lines.push("  unseen files: {of_files(unseen)}") }
   lines
+}
+
+fn of_files(ids: [FileId]) -> Text {
+  if ids.is_empty() { "none" } else { ids.map(id => "changes/{id.author}/{id.number}").join(", ") }
 }
 
 fn of_activity(device: Device) -> Text {
