@@ -118,3 +118,22 @@ test "nothing runs if the script has a mistake or can't be read" with scenarios 
       == CommandResult { exit_code: 2, stderr: "notesync: \"x\": no such file or folder\n" }
   })
 }
+
+const race: [u8] = embed "../examples/race.txt"
+const gap: [u8] = embed "../examples/gap.txt"
+const storm: [u8] = embed "../examples/storm.txt"
+
+test "every device ends each example with the same notes, in one snapshot" with scenarios {
+  (script, line, count) = each(
+    (race, `  "plan" = "hike on Sunday"`, 3),
+    (gap, `  "plan" = "hike"`, 2),
+    (storm, `  "list" has a conflict`, 3),
+  )
+  with_tool(() => {
+    write_file("script", script)
+    output = run_command("script").stdout
+    last_report = output.split_text("== report").last() else panic("a split has a part")
+    expect last_report.count(line) == count and last_report.count("missing files: none") == count
+    expect last_report.contains("storage: 1 file,")
+  })
+}
