@@ -21,3 +21,20 @@ The spec is silent on these, so each has a choice that the owner may want to cha
 4. Compaction leaves every note's text exactly the same.
 5. What I wrote is never lost, unless someone who had seen it changed or deleted it.
 6. Once storage behaves and every device has synced, they all show the same notes.
+
+## Other rules
+- A job gives up after five setbacks in a row, each a failed request or an upload that didn't read
+  back. The report says so, and the next job takes up what's left.
+- A device has one job at a time. Starting another first finishes the one that's paused.
+- A file that's gone or damaged when it's downloaded is passed over until the next sync.
+- Change files beyond a gap are read and shown at once, but no snapshot covers them until it's filled.
+- An edit that's made after a compaction's sync isn't in its snapshot, and waits for the next sync.
+- A compaction always writes a new snapshot, unless the device has read and sent nothing at all.
+- A damaged file is deleted by the same rule as a whole one. One that a lagging listing left out, or
+  that a late put brought back, stays until the next compaction.
+- A file whose name no device would write is never read or deleted.
+- Devices that write the same text without seeing each other's edit have no conflict.
+- Deleting a note that the device doesn't show prints a line, and the script goes on.
+- A deleted note's title stays in snapshots for good, without its text, so that an old file can't
+  bring it back.
+- Only listings lag. A get always sees what storage holds.
