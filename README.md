@@ -95,6 +95,8 @@ src/storage.stet, src/network.stet and src/world.stet.
   device reads the same notes before and after a compaction.
 - That edits arrive, that no name is used twice, that damaged files are noticed, and that all devices
   end up with just the texts that nobody replaced.
+- What the proofs rest on: that an edit records just the edits that its device had seen, and that
+  different names have different paths.
 - Missing files, scripts, reports and the simulation itself.
 
 src/world.tests checks the rules in NOTES.md after every request of random runs with three devices.
