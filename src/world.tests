@@ -1,17 +1,20 @@
-// Runs random scripts, and checks the rules in NOTES.md after every request. The checks use neither
-// the devices' version vectors nor their rule for which file supersedes which.
+// Runs random scripts, and checks the rules in NOTES.md after every request. What to expect comes
+// from model.tests, and not from the devices' merge or their rule for which file supersedes which.
 import random
 import ./files
+import ./model { ChangeFile, Model, Texts }
 import ./names { Name }
 import ./network { Fault, Lag, Mishap }
 import ./notes { Notes }
 import ./requests { Operation }
 
 type Who = a | b | c
-type Title = x | y
+
+// A run has only a few titles, so that edits meet. This is a position among them.
+type Title = Int where 0 <= it < 3
 
 type Action =
-  | write(Who, Title)
+  | write(Who, Title, Text)
   | delete(Who, Title)
   | work(Who, Goal, requests: u8)
   | crash(Who)
@@ -23,24 +26,24 @@ type Action =
 
 type Audit {
   world: World,
-  writes: Int = 0,
-  // Every text is different. One stays here until a device that shows it changes its note.
-  live: Set<(Text, Text)> = Set(),
+  titles: [Text; 3],
+  model: Model = Model.new(),
+  uploads: Map<Text, List<u8>> = Map(),  // what the devices meant to put
   ever_stored: Map<Text, List<u8>> = Map(),
-  change_files: Map<(Text, Int), Notes> = Map(),  // each that has ever been in storage, whole
+  change_files: Map<ChangeFile, Notes> = Map(),  // each that has ever been in storage, whole
   deletions: Int = 0,
 }
 
-fn Audit.new(seed: Int, fault_rate: Int, lag: Ticks) -> Audit {
+fn Audit.new(titles: [Text; 3], seed: Int, fault_rate: Int, lag: Ticks) -> Audit {
   var world = World.new(seed)
   _ = world.run(:add_devices(Who.all.map(who => copy who.name)))
   _ = world.run(:faults(fault_rate))
   _ = world.run(:lag(Lag { least: 0, most: lag }))
-  Audit { world }
+  Audit { world, titles }
 }
 
-fn texts_of(notes: Notes) -> Set<(Text, Text)> {
-  var texts = Set<(Text, Text)>()
+fn shown_texts(notes: Notes) -> Texts {
+  var texts: Texts = Set()
   for (title, wordings) in notes.shown() {
     for wording in wordings { texts.add((copy title, copy wording.text)) }
   }
@@ -48,22 +51,31 @@ fn texts_of(notes: Notes) -> Set<(Text, Text)> {
   texts
 }
 
+fn stored_texts(notes: Notes) -> Texts {
+  var texts: Texts = Set()
+  for title, note in notes.by_title {
+    for version in note.versions {
+      if version.text is some(text) { texts.add((copy title, copy text)) }
+    }
+  }
+
+  texts
+}
+
 fn Audit.act(edit self, action: Action) {
   match action {
-    :write(who, title) => {
-      @writes += 1
-      @replace_shown(who, title)
-      @live.add((copy title.name, "text {@writes}"))
-      @run(:write(who.name, title.name, "text {@writes}"))
+    :write(who, title, text) => {
+      @model.write(who.name, @titles[title], text)
+      @run(:write(who.name, @titles[title], text))
     }
     :delete(who, title) => {
-      @replace_shown(who, title)
-      @run(:delete(who.name, title.name))
+      @model.delete(who.name, @titles[title])
+      @run(:delete(who.name, @titles[title]))
     }
     :work(who, goal, requests) => {
       if not @world.devices[who.name].is_busy() { @run(:start(goal, [who.name])) }
       for _ in 0..requests {
-        if @world.devices[who.name].is_busy() { @run(:step(who.name, 1)) }
+        if @world.devices[who.name].is_busy() { @step(who.name) }
       }
     }
     :crash(who) => @run(:crash(who.name))
@@ -76,10 +88,25 @@ fn Audit.act(edit self, action: Action) {
   }
 }
 
-fn Audit.replace_shown(edit self, who: Who, title: Title) {
-  for wording in @world.devices[who.name].notes.wordings(title.name) {
-    @live.swap_remove((copy title.name, copy wording.text))
+// Has a device make a request, and tells the model what it downloads and what it will upload.
+fn Audit.step(edit self, device: Str) {
+  if @world.devices[device].request() is some(:get(path)) and @will_arrive_whole(device, path) {
+    @model.download(device, change_files_in(named(path)))
   }
+
+  @run(:step(device, 1))
+  if @world.devices[device].request() is some(:put(path, contents)) {
+    // No name is used twice.
+    expect @uploads.put(path, contents) is none
+    if named(path) is :changes(file) { @model.upload((copy file.author, Int(file.number))) }
+  }
+}
+
+// A copy of the network makes the same random choices as the real one is about to.
+fn Audit.will_arrive_whole(self, device: Str, path: Str) -> Bool {
+  var network = copy @world.network
+  _ = network.wait(1)
+  network.send(device, :get(path)).reply == :contents(@uploads[path])
 }
 
 // A tick at a time, so that the checks see what each tick's late requests do.
@@ -90,14 +117,12 @@ fn Audit.wait(edit self, ticks: Ticks) {
 }
 
 fn Audit.run(edit self, command: Command) {
-  shown_before = @world.devices.map((_, device) => texts_of(device.notes))
   files_before = copy @world.network.storage.files
   _ = @world.run(command)
 
-  // Rules 3 and 5: no device loses a text, unless someone who saw it replaced it.
-  for at, before in shown_before {
-    expect texts_of(@world.devices.value_at(at).notes).has_all(before.intersection(@live))
-  }
+  // Rules 3 and 5: a device shows each text that it has written or read, until it learns of an edit
+  // that replaced it, and shows nothing else.
+  for name, device in @world.devices { expect shown_texts(device.notes) == @model.shown_by(name) }
 
   if @world.network.storage.files != files_before { @check_storage(files_before.keys()) }
 }
@@ -106,7 +131,7 @@ fn named(path: Str) -> Name {
   names.parse(path) else panic("devices only write paths that parse")
 }
 
-fn change_files_in(name: Name) -> List<(Text, Int)> {
+fn change_files_in(name: Name) -> List<ChangeFile> {
   match name {
     :changes(file) => [(copy file.author, Int(file.number))]
     :snapshot(file) => file.covers.in_order()
@@ -116,7 +141,7 @@ fn change_files_in(name: Name) -> List<(Text, Int)> {
 
 fn Audit.check_storage(edit self, paths_before: [Text]) {
   stored = copy @world.network.storage.files
-  var readable = Notes {}, snapshots = List<Set<(Text, Int)>>(), held = Set<(Text, Int)>()
+  var readable = Notes {}, snapshots = List<Set<ChangeFile>>(), held = Set<ChangeFile>()
   for path, contents in stored {
     // No path is ever used for different contents.
     expect @ever_stored.get_or_insert(path, contents) == contents
@@ -124,11 +149,11 @@ fn Audit.check_storage(edit self, paths_before: [Text]) {
     notes = files.decode(name, contents) else continue
     readable.merge(notes)
     held.extend(change_files_in(name))
+
+    // Rule 4: a file has exactly the texts of the change files that it stands for.
+    expect stored_texts(notes) == @model.held_by(change_files_in(name))
     if name is :snapshot(_) {
       snapshots.push(Set.of(change_files_in(name)))
-
-      // Rule 4: a snapshot has exactly the texts of the change files that it stands for.
-      expect texts_of(notes) == @replay(change_files_in(name))
     } else {
       expect @change_files.get_or_insert(change_files_in(name).remove(0), notes) == notes
     }
@@ -142,19 +167,13 @@ fn Audit.check_storage(edit self, paths_before: [Text]) {
 
   // Rule 4: storage reads just as it would if nobody had ever compacted.
   expect held == Set.of(@change_files.keys())
-  expect texts_of(readable) == @replay(@change_files.keys())
-}
-
-fn Audit.replay(self, ids: [(Text, Int)]) -> Set<(Text, Text)> {
-  var notes = Notes {}
-  for id in ids { notes.merge(@change_files[id]) }
-  texts_of(notes)
+  expect stored_texts(readable) == @model.held_by(@change_files.keys())
 }
 
 fn Audit.complete(edit self, name: Str, goal: Goal) {
-  while @world.devices[name].is_busy() { @run(:step(name, 1)) }
+  while @world.devices[name].is_busy() { @step(name) }
   @run(:start(goal, [name]))
-  while @world.devices[name].is_busy() { @run(:step(name, 1)) }
+  while @world.devices[name].is_busy() { @step(name) }
   expect @world.devices[name].activity is :idle
 }
 
@@ -170,25 +189,63 @@ fn Audit.settle(edit self) {
 
   // Rules 5 and 6: everyone shows just the texts that nobody replaced.
   for _, device in @world.devices {
-    expect texts_of(device.notes) == @live
+    expect shown_texts(device.notes) == @model.live()
     expect device.missing().is_empty() and device.unsent().is_empty()
   }
 
   // One compaction clears out all the rest, even what was damaged or came back.
-  expect @world.network.storage.files.size == min(@writes, 1)
+  expect @world.network.storage.files.size == if @model.has_edits() { 1 } else { 0 }
 }
 
-test "the rules hold in any short script" (actions: List<Action>, seed: Int, is_stormy: Bool) {
-  var audit = if is_stormy { Audit.new(seed, 30, 20) } else { Audit.new(seed, 0, 0) }
+test "the rules hold in any short script" (
+  titles: [Text; 3],
+  actions: List<Action>,
+  seed: Int,
+  is_stormy: Bool,
+) {
+  var audit = if is_stormy {
+    Audit.new(titles, seed, 30, 20)
+  } else {
+    Audit.new(titles, seed, 0, 0)
+  }
+
   for action in actions { audit.act(action) }
   audit.settle()
 }
 
+// Pieces that trimming, escaping, normalizing or a change of case would alter.
+const pieces: List<Text> = [
+  "x",
+  "X",
+  " ",
+  "\t",
+  "\r\n",
+  "\n",
+  "\u{0}",
+  "\u{feff}",
+  "\u{e9}",
+  "e\u{301}",
+  "\u{1f3d5}",
+  "\"",
+  "\\",
+  "/",
+  "=,",
+  "#",
+]
+
+// Most are short, and some have a few hundred bytes.
+fn random_text(edit rng: random.Rng) -> Text {
+  most = [3, 3, 30, 300][rng.below(4)]
+  var text = ""
+  for _ in 0..rng.below(most + 1) { text.add(pieces[rng.below(pieces.size)]) }
+  text
+}
+
 fn random_action(edit rng: random.Rng) -> Action {
   who = Who.all[rng.below(3)]
-  title = Title.all[rng.below(2)]
+  title = rng.below(3)
   match rng.below(40) {
-    0..=6 => :write(who, title)
+    0..=6 => :write(who, title, random_text(edit rng))
     7..=8 => :delete(who, title)
     9..=10 => :crash(who)
     11 => :hide_changes(who)
@@ -203,8 +260,21 @@ fn random_action(edit rng: random.Rng) -> Action {
 test "the rules hold in long runs where compactions overlap" {
   set_time_limit(120s)
   seed = each(0..6)
-  var audit = Audit.new(seed, each(0, 15, 40, 80), each(0, 8, 60)), rng = random.new(seed)
+  var rng = random.new(seed)
+  title = random_text(edit rng)
+  titles: [Text; 3] = [title, "{title} ", "things to pack for the trip"]
+  var audit = Audit.new(titles, seed, each(0, 15, 40, 80), each(0, 8, 60))
   for _ in 0..400 { audit.act(random_action(edit rng)) }
   audit.settle()
   expect audit.deletions >= 5
+}
+
+test "compaction keeps a title and a text of any size" {
+  size = each(0, 1, 19, 20, 127, 128, 255, 256, 65_535, 65_536)
+  var audit = Audit.new(["t".repeat(size), "x", "y"], 1, 0, 0)
+  audit.act(:write(:a, 0, "tent"))
+  audit.act(:write(:a, 1, "t".repeat(size)))
+  audit.complete("a", :compact)
+  audit.settle()
+  expect audit.model.live().size == 2 and audit.deletions == 2
 }
