@@ -34,14 +34,42 @@ pub spec fn Notes.accounts_for(self, earlier: Notes) -> Bool {
   }
 }
 
-spec fn Notes.holds(self, title: Text, version: Version) -> Bool {
+pub spec fn Notes.holds(self, title: Text, version: Version) -> Bool {
   @by_title.get(title) is some(note) and any held in note.versions { identical(held, version) }
+}
+
+// A version of this note records all the edits that this one does, so it's this one or a later one.
+pub spec fn Notes.has_seen(self, title: Text, version: Version) -> Bool {
+  @by_title.get(title) is some(note) and note.has_seen(version)
+}
+
+spec fn Note.has_seen(self, version: Version) -> Bool {
+  any held in @versions { is_at_least(held.seen, version.seen) }
+}
+
+// No version is kept beside one that has replaced it.
+pub spec fn Notes.is_tidy(self) -> Bool {
+  every _, note in @by_title { note.is_tidy() }
+}
+
+spec fn Note.is_tidy(self) -> Bool {
+  every first in @versions {
+    every second in @versions {
+      if is_at_least(first.seen, second.seen) { identical(first, second) }
+    }
+  }
 }
 
 fn Note.add(edit self, version: Version) {
   claim every earlier: Version {
     if (old self).accounts_for(earlier) { @accounts_for(earlier) }
   }
+
+  claim every other: Version {
+    @has_seen(other) == ((old self).has_seen(other) or is_at_least(version.seen, other.seen))
+  }
+
+  claim if (old self).is_tidy() { @is_tidy() }
 
   if @versions.any(held => held.seen.includes(version.seen)) { return }
   @versions.retain(held => not version.seen.includes(held.seen))
@@ -61,6 +89,16 @@ pub fn Notes.add(edit self, title: Str, version: Version) {
     }
   }
 
+  claim every other: Text {
+    every seen: Version {
+      @has_seen(other, seen)
+        == ((old self).has_seen(other, seen)
+          or (other == title and is_at_least(version.seen, seen.seen)))
+    }
+  }
+
+  claim if (old self).is_tidy() { @is_tidy() }
+
   @by_title.get_or_insert(title, Note {}).add(version)
 }
 
@@ -77,8 +115,39 @@ pub fn Notes.merge(edit self, other: Notes) {
     }
   }
 
+  // Each version that comes in is kept too, unless one that has seen it is.
+  claim every title: Text {
+    every version: Version {
+      @has_seen(title, version)
+        == ((old self).has_seen(title, version) or other.has_seen(title, version))
+    }
+  }
+
+  // A text that was replaced doesn't stay, or come back.
+  claim if (old self).is_tidy() { @is_tidy() }
+
   for title, note in other.by_title {
-    for version in note.versions { @add(title, version) }
+    invariant every done: Text {
+      every version: Version {
+        @has_seen(done, version)
+          == ((old self).has_seen(done, version)
+            or (not _rest.has(done) and other.has_seen(done, version)))
+      }
+    }
+
+    spec before = self
+    for at, version in note.versions {
+      invariant every done: Text {
+        every seen: Version {
+          @has_seen(done, seen)
+            == (before.has_seen(done, seen)
+              or (done == title
+                and any i in 0..at { is_at_least(note.versions[i].seen, seen.seen) }))
+        }
+      }
+
+      @add(title, version)
+    }
   }
 }
 
