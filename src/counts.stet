@@ -32,6 +32,8 @@ pub fn Counts.raise(edit self, device: Str, count: Number) {
 }
 
 pub fn Counts.raise_all(edit self, other: Counts) {
+  claim every device: Text { @of(device) == max((old self).of(device), other.of(device)) }
+
   for device, count in other.by_device { @raise(device, count) }
 }
 

@@ -24,6 +24,7 @@ pub type Device {
   generation: Size = 0,  // the highest of any snapshot that was listed or put here
   pub readonly activity: Activity = :idle,
 }
+  claim @notes.is_tidy()
 
 // A change file that hasn't been read back from storage yet. Its notes never change, since an
 // upload that seemed to fail may have been read by someone.
@@ -57,16 +58,35 @@ type Next = advance(Stage) | setback(Stage) | carry_on(Stage) | synced | finish
 
 pub fn Device.new(name: Str) -> Device { Device { name } }
 
-pub fn Device.write(edit self, title: Str, text: Str) { @change(title, text) }
+pub fn Device.write(edit self, title: Str, text: Str) {
+  // The note has exactly this text, and no other note changes.
+  claim is_edit(old @notes, @notes, title, text)
+
+  @change(title, text)
+}
 
 // Returns false if the device shows no such note.
 pub fn Device.delete(edit self, title: Str) -> Bool {
+  // The note has no text left, and no other note changes.
+  claim is_edit(old @notes, @notes, title, none)
+
   if @notes.wordings(title).is_empty() { return false }
   @change(title, none)
   true
 }
 
+spec fn is_edit(before: Notes, after: Notes, title: Text, text: Text?) -> Bool {
+  every other: Text {
+    every shown: Text {
+      after.has_text(other, shown)
+        == if other == title { text == shown } else { before.has_text(other, shown) }
+    }
+  }
+}
+
 fn Device.change(edit self, title: Str, take text: Text?) {
+  claim is_edit(old @notes, @notes, title, old text)
+
   version = @notes.next_version(title, @name, text)
   @notes.add(title, version)
   @drafts.add(title, version)

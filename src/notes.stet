@@ -99,6 +99,12 @@ pub fn Notes.add(edit self, title: Str, version: Version) {
 
   claim if (old self).is_tidy() { @is_tidy() }
 
+  claim every other: Text {
+    other == title or identical(@by_title.get(other), (old @by_title).get(other))
+  }
+
+  claim (old self).has_seen(title, version) or @holds(title, version)
+
   @by_title.get_or_insert(title, Note {}).add(version)
 }
 
@@ -151,23 +157,75 @@ pub fn Notes.merge(edit self, other: Notes) {
   }
 }
 
+// The versions of this note record at least `count` of the device's edits.
+pub spec fn Notes.records(self, title: Text, device: Text, count: Int) -> Bool {
+  count <= 0
+    or (@by_title.get(title) is some(note)
+      and any held in note.versions { count <= held.seen.of(device) })
+}
+
 // Returns a version that replaces all those that are held of this note.
 pub fn Notes.next_version(self, title: Str, author: Str, take text: Text?) -> Version {
+  claim result.author == author and result.text == old text
+
+  // It has seen all that's held, and is a new edit by its author.
+  claim every held: Version {
+    if @holds(title, held) { is_at_least(result.seen, held.seen) }
+  }
+
+  claim not @records(title, author, result.seen.of(author))
+
+  // It has seen nothing else.
+  claim every device: Text {
+    @records(title, device, result.seen.of(device) - if device == author { 1 } else { 0 })
+  }
+
   var seen = Counts {}
   if @by_title.get(title) is some(note) {
-    for version in note.versions { seen.raise_all(version.seen) }
+    for version in note.versions {
+      invariant every device: Text { @records(title, device, seen.of(device)) }
+
+      seen.raise_all(version.seen)
+    }
   }
 
   seen.raise(author, seen.of(author) + 1)
   Version { author, seen, text }
 }
 
+pub spec fn Notes.has_text(self, title: Text, text: Text) -> Bool {
+  @by_title.get(title) is some(note) and any held in note.versions { held.text == text }
+}
+
 // A note has no wordings if it's deleted or unknown, and several if it has a conflict. Devices that
 // happened to write the same text have no conflict.
 pub fn Notes.wordings(self, title: Str) -> List<Wording> {
+  // The user sees just the texts of the note's versions, exactly as they are.
+  claim every text: Text {
+    result.any(wording => wording.text == text) == @has_text(title, text)
+  }
+
+  // Each is shown once, with a device that wrote it.
+  claim every j in 0..result.size {
+    every i in 0..j { result[i].text != result[j].text }
+  }
+
+  claim every wording in result {
+    @by_title.get(title) is some(held) and any version in held.versions {
+      version.author == wording.author and version.text == wording.text
+    }
+  }
+
   note = @by_title.get(title) else return []
   var wordings = List<Wording>()
-  for version in note.versions.sorted_by(version => version.author[..]) {
+  by_author = note.versions.sorted_by(version => version.author[..])
+  for at, version in by_author {
+    invariant every i in 0..at {
+      if by_author[i].text is some(done) {
+        any wording in wordings { wording.text == done }
+      }
+    }
+
     text = version.text else continue
     if not wordings.any(held => held.text == text) {
       wordings.push(Wording { author: version.author, text })
@@ -179,8 +237,35 @@ pub fn Notes.wordings(self, title: Str) -> List<Wording> {
 
 // The notes as the user sees them, in order of their titles.
 pub fn Notes.shown(self) -> List<(Text, List<Wording>)> {
+  // Every text is shown under its own title, and nothing else is.
+  claim every title: Text {
+    every text: Text {
+      if @has_text(title, text) {
+        any entry in result { entry.0 == title }
+      }
+    }
+  }
+
+  claim every entry in result {
+    every text: Text {
+      entry.1.any(wording => wording.text == text) == @has_text(entry.0, text)
+    }
+  }
+
+  // A deleted note isn't shown at all.
+  claim every entry in result { not entry.1.is_empty() }
+
   var shown = List<(Text, List<Wording>)>()
-  for title in @by_title.keys().sorted() {
+  titles = @by_title.keys().sorted()
+  for at, title in titles {
+    invariant every i in 0..at {
+      every text: Text {
+        if @has_text(titles[i], text) {
+          any entry in shown { entry.0 == titles[i] }
+        }
+      }
+    }
+
     wordings = @wordings(title)
     if not wordings.is_empty() { shown.push((title, wordings)) }
   }
