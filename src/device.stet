@@ -6,8 +6,8 @@
 import ./compaction { Clearing, Verified }
 import ./counts { Counts, Number }
 import ./files
-import ./history { FileId, History }
-import ./names { ChangesName, Name, SnapshotName }
+import ./history { History }
+import ./names { ChangesName, FileId, Name, SnapshotName }
 import ./notes { Notes }
 import ./requests { Reply, Request }
 

@@ -1,6 +1,7 @@
 // What one device has read from storage, and which files it knows that it still lacks.
 import ./counts { Counts, Number }
-import ./names { Name }
+import ./ledger { Ledger, merging_a_file, merging_a_snapshot }
+import ./names { FileId, Name }
 import ./notes { Notes }
 
 pub type History {
@@ -10,10 +11,18 @@ pub type History {
   early: Map<FileId, Notes> = Map(),  // change files that were read before an earlier one
   heard_of: Counts = Counts {},       // each device's highest file number in any listing so far
 }
+  claim @notes.is_tidy()
 
-pub data FileId { author: Text, number: Number }
+// It holds all the changes of the files that it has read, and no others.
+pub spec fn History.agrees_with(self, ledger: Ledger) -> Bool {
+  ledger.adds_up_to(@covers, @notes) and every id, notes in @early { ledger.has(id, notes) }
+}
 
-pub fn History.new() -> History { History {} }
+pub fn History.new() -> History {
+  claim every ledger: Ledger { result.agrees_with(ledger) }
+
+  History {}
+}
 
 pub fn History.hear_of(edit self, name: Name) { @heard_of.raise_all(name.reach()) }
 
@@ -30,6 +39,17 @@ pub fn History.lacks(self, name: Name) -> Bool {
 }
 
 pub fn History.take_in(edit self, name: Name, notes: Notes) {
+  claim every ledger: Ledger {
+    if (old self).agrees_with(ledger) and ledger.vouches_for(name, notes) { @agrees_with(ledger) }
+  }
+
+  // It counts this file's changes as read, and no others.
+  claim every id: FileId {
+    @has_read(id) == ((old self).has_read(id) or names.has_changes(name, id.author, id.number))
+  }
+
+  claim every device: Text { @covers.of(device) >= (old @covers).of(device) }
+
   if not @lacks(name) { return }
   match name {
     :changes(file) => {
@@ -39,6 +59,14 @@ pub fn History.take_in(edit self, name: Name, notes: Notes) {
     :snapshot(file) => {
       @notes.merge(notes)
       @covers.raise_all(file.covers)
+      prove every ledger: Ledger {
+        if (old self).agrees_with(ledger) and ledger.vouches_for(name, notes) {
+          ledger.adds_up_to(@covers, @notes)
+        }
+      } by {
+        merging_a_snapshot(ledger, old @covers, old @notes, file.covers, notes, @covers, @notes)
+      }
+
       @early.retain((id, _) => id.number > file.covers.of(id.author))
       for author, _ in file.covers.by_device { @catch_up(author) }
     }
@@ -47,11 +75,32 @@ pub fn History.take_in(edit self, name: Name, notes: Notes) {
 
 // Takes in this device's early files, for as long as they follow on without a gap.
 fn History.catch_up(edit self, author: Str) {
+  claim every ledger: Ledger {
+    if (old self).agrees_with(ledger) { @agrees_with(ledger) }
+  }
+
+  claim every id: FileId { @has_read(id) == (old self).has_read(id) }
+  claim every device: Text { @covers.of(device) >= (old @covers).of(device) }
+
   loop {
+    spec before = self
     number = @covers.of(author) + 1
     notes = @early.swap_remove(FileId { author, number }) else return
     @notes.merge(notes)
     @covers.raise(author, number)
+    prove every ledger: Ledger {
+      if before.agrees_with(ledger) { ledger.adds_up_to(@covers, @notes) }
+    } by {
+      merging_a_file(
+        ledger,
+        before.covers,
+        before.notes,
+        FileId { author, number },
+        notes,
+        @covers,
+        @notes,
+      )
+    }
   }
 }
 

@@ -13,6 +13,9 @@ pub data SnapshotName { author: Text, generation: Number, covers: Counts }
 
 pub type Name = changes(ChangesName) | snapshot(SnapshotName)
 
+// A numbered change file, whichever upload of it is meant.
+pub data FileId { author: Text, number: Number }
+
 pub fn Name.path(self) -> Text {
   match self {
     :changes(file) => "changes/{file.author}/{file.number}/try-{file.attempt}"

@@ -47,6 +47,22 @@ spec fn Note.has_seen(self, version: Version) -> Bool {
   any held in @versions { is_at_least(held.seen, version.seen) }
 }
 
+pub spec fn Notes.has_seen_all(self, other: Notes) -> Bool {
+  every title: Text {
+    every version: Version {
+      if other.has_seen(title, version) { @has_seen(title, version) }
+    }
+  }
+}
+
+pub spec fn Notes.is_merge_of(self, first: Notes, second: Notes) -> Bool {
+  @has_seen_all(first) and @has_seen_all(second) and every title: Text {
+    every version: Version {
+      if @holds(title, version) { first.holds(title, version) or second.holds(title, version) }
+    }
+  }
+}
+
 // No version is kept beside one that has replaced it.
 pub spec fn Notes.is_tidy(self) -> Bool {
   every _, note in @by_title { note.is_tidy() }
@@ -128,6 +144,8 @@ pub fn Notes.merge(edit self, other: Notes) {
         == ((old self).has_seen(title, version) or other.has_seen(title, version))
     }
   }
+
+  claim @is_merge_of(old self, other)
 
   // A text that was replaced doesn't stay, or come back.
   claim if (old self).is_tidy() { @is_tidy() }

@@ -4,8 +4,8 @@ import json { quote }
 import ./counts { Counts }
 import ./device { Device }
 import ./files
-import ./history { FileId }
-import ./names
+import ./history
+import ./names { FileId }
 import ./network { Exchange, Network }
 import ./requests { Reply, Request }
 
