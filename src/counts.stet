@@ -4,7 +4,7 @@
 // Names go into file paths, so they can't hold the characters that separate a path's parts.
 pub type DeviceName = Text where is_device_name(it)
 
-fn is_device_name(text: Str) -> Bool {
+pub fn is_device_name(text: Str) -> Bool {
   text.size > 0 and text.bytes.all(byte => byte is 'a'..='z' | 'A'..='Z' | '0'..='9' | '-' | '_')
 }
 
@@ -39,5 +39,10 @@ pub fn Counts.raise_all(edit self, other: Counts) {
 
 // In order of the devices' names, so that equal counts are always written the same way.
 pub fn Counts.in_order(self) -> List<(Text, Number)> {
+  claim every entry in result { @by_device.get(entry.0) == entry.1 }
+  claim every device, count in @by_device {
+    any entry in result { entry.0 == device and entry.1 == count }
+  }
+
   @by_device.map((device, count) => (copy device, count)).sorted()
 }

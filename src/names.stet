@@ -2,14 +2,17 @@
 //
 // A name says all that its file covers, so even a damaged file can be judged by it. No name is used
 // for two uploads, so a late or damaged upload can't overwrite a good file.
-import ./counts { Counts, DeviceName, Number, is_at_least }
+part proofs/paths
+
+import ./counts { Counts, DeviceName, Number, is_at_least, is_device_name }
 
 // changes/phone/3/try-1 is the first upload of the phone's third change file.
-pub data ChangesName { author: Text, number: Number, attempt: Number }
+pub data ChangesName { author: DeviceName, number: Number, attempt: Number }
 
 // snapshots/phone/2/laptop=1,phone=3 is the phone's snapshot of generation 2. It covers the
 // laptop's first change file and the phone's first three.
-pub data SnapshotName { author: Text, generation: Number, covers: Counts }
+pub data SnapshotName { author: DeviceName, generation: Number, covers: Counts }
+  where covers.by_device.all((device, _) => is_device_name(device))
 
 pub type Name = changes(ChangesName) | snapshot(SnapshotName)
 
@@ -17,13 +20,42 @@ pub type Name = changes(ChangesName) | snapshot(SnapshotName)
 pub data FileId { author: Text, number: Number }
 
 pub fn Name.path(self) -> Text {
+  claim is_path_of(result, self)
+
   match self {
-    :changes(file) => "changes/{file.author}/{file.number}/try-{file.attempt}"
+    :changes(file) => {
+      proof four_parts(
+        "changes",
+        file.author,
+        signed_decimal(file.number),
+        "try-" + signed_decimal(file.attempt),
+      )
+      "changes/{file.author}/{file.number}/try-{file.attempt}"
+    }
     :snapshot(file) => {
-      covers = file.covers.in_order().map(((device, count)) => "{device}={count}").join(",")
+      covers = covers_text(file)
+      proof four_parts("snapshots", file.author, signed_decimal(file.generation), covers)
       "snapshots/{file.author}/{file.generation}/{covers}"
     }
   }
+}
+
+fn covers_text(file: SnapshotName) -> Text {
+  claim lists(result, file.covers), not result.has('/')
+
+  counts = file.covers.in_order()
+  entries = counts.map(((device, count)) => count_text(device, count))
+  prove every entry in entries { not entry.has(',') and not entry.has('/') }
+  proof splits_again(entries)
+  entries.join(",")
+}
+
+fn count_text(device: Str, count: Number) -> Text {
+  claim if is_device_name(device) {
+    states(result, device, count) and not result.has(',') and not result.has('/')
+  }
+
+  "{device}={count}"
 }
 
 // How many change files each device must have numbered, for a file with this name to exist.

@@ -53,3 +53,17 @@ test "of two snapshots of the same changes, exactly one stays" {
   expect not supersedes(loser, winner)
   expect not supersedes(winner, winner)
 }
+
+test "any name's path reads back" (
+  author: DeviceName,
+  number: Number,
+  counts: List<(DeviceName, Number)>,
+  attempt: Number,
+) {
+  var covers = Counts {}
+  covers.raise(author, attempt)
+  for (device, count) in counts { covers.raise(device, count) }
+  changes = Name.changes(ChangesName { author, number, attempt })
+  snapshot = Name.snapshot(SnapshotName { author, generation: number, covers })
+  expect parse(changes.path()) == changes and parse(snapshot.path()) == snapshot
+}
