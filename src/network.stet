@@ -34,10 +34,36 @@ pub type Network {
   pub fault_rate: Percent = 0,
   rng: random.Rng,
   planned: Map<(Text, Operation), Deque<Mishap>> = Map(),
-  late: SortedMap<Int, List<Sent>> = SortedMap.new(),  // by the tick at which they arrive
+  late: SortedMap<Int, List<Sent>> = SortedMap.new(),            // by the tick at which they arrive
+  pub readonly sent: ProofOnly<List<Request>> = proof_only([]),  // as the devices made them
+}
+  // Storage only gets requests that were sent, and only holds what was put, or the start of it.
+  claim @late.is_valid()
+  claim every due in @late.entries() {
+    every each in due.value { @sent.has(each.request) }
+  }
+  claim every path, contents in @storage.files { was_put(@sent, path, contents) }
+
+// These bytes are all or the start of an upload to this path.
+pub spec fn was_put(sent: [Request], path: Text, contents: [u8]) -> Bool {
+  any request in sent {
+    request is :put(target, whole) and target == path and contents.is_prefix_of(whole)
+  }
 }
 
-pub fn Network.new(seed: Int) -> Network { Network { rng: random.new(seed) } }
+// Storage has just what was put at this path, unless a device has asked to delete it.
+pub spec fn Network.keeps(self, path: Text) -> Bool {
+  @sent.has(:delete(path))
+    or (@storage.files.get(path) is some(contents) and every request in @sent {
+      if request is :put(target, whole) and target == path { whole == contents }
+    })
+}
+
+pub fn Network.new(seed: Int) -> Network {
+  claim result.sent.is_empty()
+
+  Network { rng: random.new(seed) }
+}
 
 // Has this happen to the device's next such request that has no fault planned yet.
 pub fn Network.plan(edit self, device: Str, operation: Operation, mishap: Mishap) {
@@ -62,6 +88,11 @@ pub fn Network.late_count(self) -> Int { @late.iter().map((_, due) => due.size).
 // Lets time pass, and returns the late requests that arrived, each with its tick. Nobody hears
 // their replies.
 pub fn Network.wait(edit self, ticks: Ticks) -> List<(Int, Sent)> {
+  claim @sent == old @sent
+  claim every path: Text {
+    if (old self).keeps(path) { @keeps(path) }
+  }
+
   until = @now + ticks
   var arrived = List<(Int, Sent)>()
   while @late.first() is some(next) and next.key <= until {
@@ -78,11 +109,30 @@ pub fn Network.wait(edit self, ticks: Ticks) -> List<(Int, Sent)> {
 }
 
 pub fn Network.send(edit self, device: Str, request: Request) -> Exchange {
+  claim @sent == old @sent + [request]
+
+  // No fault harms a whole file, unless its name is used again.
+  claim every path: Text {
+    if (old self).keeps(path) and not (request is :put(target, _) and target == path) {
+      @keeps(path)
+    }
+  }
+
+  claim if result.reply is :contents(contents) {
+    request is :get(path)
+      and @storage.files.get(path) is some(stored)
+      and contents.is_prefix_of(stored)
+  }
+
+  @sent = proof_only(@sent + [request])
   mishap = @next_mishap(device, request.operation())
     else return Exchange { reply: @deliver(request), fault: none }
 
   if mishap.fault.is_late {
-    @late.get_or_insert(@now + mishap.late_by, []).push(Sent { device, request })
+    tick = @now + mishap.late_by
+    var due = @late.remove(tick) else []
+    due.push(Sent { device, request })
+    _ = @late.put(tick, due)
   }
 
   reply: Reply = match mishap.fault {
@@ -109,6 +159,8 @@ fn Network.next_mishap(edit self, device: Str, operation: Operation) -> Mishap? 
 }
 
 fn Network.deliver(edit self, request: Request) -> Reply {
+  proved require if request is :put(path, contents) { was_put(@sent, path, contents) }
+
   lag = @lag.least + @rng.below(@lag.most - @lag.least + 1)
   @storage.handle(request, @now, lag)
 }

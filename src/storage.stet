@@ -16,6 +16,17 @@ pub fn Storage.new() -> Storage { Storage {} }
 // Carries out a request at the tick `now`. A put or a delete takes effect at once, but listings
 // may not show that for another `lag` ticks.
 pub fn Storage.handle(edit self, request: Request, now: Int, lag: Int) -> Reply {
+  // Only a put or a delete changes a file, and only the one that it names.
+  claim every path: Text {
+    match request {
+      :put(target, contents) if target == path => @files.get(path) == contents
+      :delete(target) if target == path => not @files.has(path)
+      else => @files.get(path) == (old @files).get(path)
+    }
+  }
+
+  claim if result is :contents(contents) { request is :get(path) and @files.get(path) == contents }
+
   @refresh_index(now)
   match request {
     :put(path, contents) => {
