@@ -3,11 +3,13 @@
 //
 // A sync lists the files, downloads those that are new, and uploads the device's own edits. A
 // compaction syncs, puts a snapshot, reads it back, lists again and deletes what it supersedes.
+part proofs/steps
+
 import ./compaction { Clearing, Verified }
 import ./counts { Counts, Number }
 import ./files
 import ./history { History }
-import ./names { ChangesName, FileId, Name, SnapshotName }
+import ./names { ChangesName, FileId, Name, SnapshotName, is_path_of }
 import ./notes { Notes }
 import ./requests { Reply, Request }
 
@@ -25,6 +27,8 @@ pub type Device {
   pub readonly activity: Activity = :idle,
 }
   claim @notes.is_tidy()
+  // A new change file takes the first number that's free.
+  claim if @outgoing is some(file) { file.number == @history.covers.of(@name) + 1 }
 
 // A change file that hasn't been read back from storage yet. Its notes never change, since an
 // upload that seemed to fail may have been read by someone.
@@ -131,6 +135,8 @@ pub fn Device.request(self) -> Request? {
       and clearing.snapshot.name.supersedes(clearing.next_file())
   }
 
+  claim if result is some(request) { @asks(request) }
+
   :busy(job) = @activity else return none
   match job.stage {
     :listing | :listing_again(_) => :list
@@ -156,6 +162,26 @@ pub fn Device.receive(edit self, reply: Reply) {
 
   // Whatever it reads, each version of a note stays, or gives way to an edit that had seen it.
   claim @notes.accounts_for(old @notes)
+
+  // It only counts a file as read, or a snapshot as verified, if it has just downloaded it whole.
+  claim (old self).stage() is some(stage) and @has_taken_in(old self, wanted_in(stage), reply)
+  claim if @verified() is some(snapshot) {
+    identical((old self).verified(), some(snapshot))
+      or ((old self).downloaded(reply) is some(name) and identical(name, Name.snapshot(snapshot)))
+  }
+
+  // No edit is dropped on its way to storage.
+  claim @keeps_edits_of(old self)
+
+  // What it puts is its outgoing change file, or its whole history under a name that says so.
+  claim if @stage() is some(next) { @may_put(next) }
+
+  // No name is used twice.
+  claim every name: Name {
+    if (old self).has_chosen(name) { @has_chosen(name) }
+  }
+
+  claim if @uploading() is some(name) { not (old self).has_chosen(name) }
 
   :busy(job) = replace(edit @activity, :idle) else panic("the device is busy")
   Job { goal, stage, setbacks } = take job

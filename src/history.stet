@@ -38,17 +38,26 @@ pub fn History.lacks(self, name: Name) -> Bool {
   }
 }
 
+// Both have read the same, though they may have heard of different files.
+pub spec fn History.is_like(self, other: History) -> Bool {
+  identical(@covers, other.covers)
+    and identical(@notes, other.notes)
+    and identical(@early, other.early)
+}
+
+// It holds this file's changes and counts them as read, and is otherwise as it was before.
+pub spec fn History.has_taken_in(self, before: History, name: Name, notes: Notes) -> Bool {
+  (every ledger: Ledger {
+    if before.agrees_with(ledger) and ledger.vouches_for(name, notes) { @agrees_with(ledger) }
+  })
+    and (every id: FileId {
+      @has_read(id) == (before.has_read(id) or names.has_changes(name, id.author, id.number))
+    })
+    and every device: Text { @covers.of(device) >= before.covers.of(device) }
+}
+
 pub fn History.take_in(edit self, name: Name, notes: Notes) {
-  claim every ledger: Ledger {
-    if (old self).agrees_with(ledger) and ledger.vouches_for(name, notes) { @agrees_with(ledger) }
-  }
-
-  // It counts this file's changes as read, and no others.
-  claim every id: FileId {
-    @has_read(id) == ((old self).has_read(id) or names.has_changes(name, id.author, id.number))
-  }
-
-  claim every device: Text { @covers.of(device) >= (old @covers).of(device) }
+  claim @has_taken_in(old self, name, notes)
 
   if not @lacks(name) { return }
   match name {

@@ -1,0 +1,112 @@
+// The terms in which a device's claims describe one request and its reply.
+part of device
+
+spec fn Device.stage(self) -> Stage? {
+  if @activity is :busy(job) { job.stage } else { none }
+}
+
+// The file that its next request puts.
+pub spec fn Device.uploading(self) -> Name? {
+  if @stage() is some(:putting(name, _)) { name } else { none }
+}
+
+// The file that its next request gets.
+pub spec fn Device.awaited(self) -> Name? { awaited_in(try @stage()) }
+
+spec fn awaited_in(stage: Stage) -> Name? {
+  match stage {
+    :downloading(queue) => queue[queue.size - 1]
+    :checking_changes(file) => Name.changes(file)
+    :checking_snapshot(file) => Name.snapshot(file)
+    :listing | :putting(_, _) | :listing_again(_) | :clearing(_) => none
+  }
+}
+
+// A snapshot that's read back is only verified. Any other file is wanted for its notes.
+spec fn wanted_in(stage: Stage) -> Name? {
+  if reads_changes(stage) { awaited_in(stage) } else { none }
+}
+
+// The awaited file, if this reply has it whole.
+pub spec fn Device.downloaded(self, reply: Reply) -> Name? {
+  if @awaited() is some(name)
+      and reply is :contents(contents)
+      and files.decode(name, contents) is not none {
+    name
+  } else {
+    none
+  }
+}
+
+// The snapshot on whose strength it may delete files.
+pub spec fn Device.verified(self) -> SnapshotName? { verified_in(try @stage()) }
+
+spec fn verified_in(stage: Stage) -> SnapshotName? {
+  match stage {
+    :listing_again(snapshot) => snapshot.name
+    :clearing(clearing) => clearing.snapshot.name
+    else => none
+  }
+}
+
+pub spec fn Device.asks(self, request: Request) -> Bool {
+  match request {
+    :put(path, contents) =>
+      @stage() is some(:putting(name, file)) and is_path_of(path, name) and contents == file
+    :list => true
+    :get(path) => @awaited() is some(name) and is_path_of(path, name)
+    :delete(path) => @verified() is some(snapshot)
+      and any name: Name { is_path_of(path, name) and snapshot.supersedes(name) }
+  }
+}
+
+spec fn Device.may_put(self, stage: Stage) -> Bool {
+  match stage {
+    :putting(:changes(file), contents) => file.author == @name
+      and @outgoing is some(outgoing)
+      and file.number == outgoing.number
+      and file.attempt == outgoing.attempts
+      and files.spells(contents, outgoing.notes)
+    :putting(:snapshot(file), contents) => file.author == @name
+      and file.generation == @generation
+      and identical(file.covers, @history.covers)
+      and files.spells(contents, @history.notes)
+    else => true
+  }
+}
+
+// Its counters have reached this name, so it won't choose it again.
+pub spec fn Device.has_chosen(self, name: Name) -> Bool {
+  match name {
+    :changes(file) => file.number <= @history.covers.of(@name)
+      or (@outgoing is some(outgoing)
+        and file.number == outgoing.number
+        and file.attempt <= outgoing.attempts)
+    :snapshot(file) => file.generation <= @generation
+  }
+}
+
+// Its notes and its history have taken in the awaited file if it came whole, and nothing else.
+spec fn Device.has_taken_in(self, before: Device, awaited: Name?, reply: Reply) -> Bool {
+  if awaited is some(name)
+      and reply is :contents(contents)
+      and files.decode(name, contents) is some(notes) {
+    @history.has_taken_in(before.history, name, notes) and @notes.is_merge_of(before.notes, notes)
+  } else {
+    @history.is_like(before.history) and identical(@notes, before.notes)
+  }
+}
+
+// Drafts only leave by becoming the outgoing file, and that only leaves once it's been read back.
+pub spec fn Device.keeps_edits_of(self, before: Device) -> Bool {
+  if before.outgoing is some(was) and was.number > @history.covers.of(@name) {
+    @outgoing is some(file)
+      and file.number == was.number
+      and identical(file.notes, was.notes)
+      and identical(@drafts, before.drafts)
+  } else if @outgoing is some(file) {
+    identical(file.notes, before.drafts) and @drafts.by_title.is_empty()
+  } else {
+    identical(@drafts, before.drafts)
+  }
+}
