@@ -9,6 +9,7 @@ import ./compaction { Clearing, Verified }
 import ./counts { Counts, Number }
 import ./files
 import ./history { History }
+import ./ledger { Ledger, vouching_lasts }
 import ./names { ChangesName, FileId, Name, SnapshotName, is_path_of }
 import ./notes { Notes }
 import ./requests { Reply, Request }
@@ -65,6 +66,7 @@ pub fn Device.new(name: Str) -> Device { Device { name } }
 pub fn Device.write(edit self, title: Str, text: Str) {
   // The note has exactly this text, and no other note changes.
   claim is_edit(old @notes, @notes, title, text)
+  claim @stands_as(old self)
 
   @change(title, text)
 }
@@ -73,6 +75,7 @@ pub fn Device.write(edit self, title: Str, text: Str) {
 pub fn Device.delete(edit self, title: Str) -> Bool {
   // The note has no text left, and no other note changes.
   claim is_edit(old @notes, @notes, title, none)
+  claim @stands_as(old self)
 
   if @notes.wordings(title).is_empty() { return false }
   @change(title, none)
@@ -163,25 +166,8 @@ pub fn Device.receive(edit self, reply: Reply) {
   // Whatever it reads, each version of a note stays, or gives way to an edit that had seen it.
   claim @notes.accounts_for(old @notes)
 
-  // It only counts a file as read, or a snapshot as verified, if it has just downloaded it whole.
-  claim (old self).stage() is some(stage) and @has_taken_in(old self, wanted_in(stage), reply)
-  claim if @verified() is some(snapshot) {
-    identical((old self).verified(), some(snapshot))
-      or ((old self).downloaded(reply) is some(name) and identical(name, Name.snapshot(snapshot)))
-  }
-
-  // No edit is dropped on its way to storage.
-  claim @keeps_edits_of(old self)
-
-  // What it puts is its outgoing change file, or its whole history under a name that says so.
-  claim if @stage() is some(next) { @may_put(next) }
-
-  // No name is used twice.
-  claim every name: Name {
-    if (old self).has_chosen(name) { @has_chosen(name) }
-  }
-
-  claim if @uploading() is some(name) { not (old self).has_chosen(name) }
+  // It takes in only what it has downloaded whole, drops no edit and uses no name twice.
+  claim @follows(old self, reply)
 
   :busy(job) = replace(edit @activity, :idle) else panic("the device is busy")
   Job { goal, stage, setbacks } = take job

@@ -31,45 +31,33 @@ pub fn encode(name: Name, notes: Notes) -> List<u8> {
 // Returns none if the file is damaged, or was written under another name.
 pub fn decode(name: Name, file: [u8]) -> Notes? {
   claim every notes: Notes {
-    if spells(file, notes) and result is some(found) { identical(found, notes) }
+    if spells(file, notes) and result is some(found) { found == notes }
   }
 
   checksum = try file.be32(0)
   if crc.crc32c(0, file[checksum_size..]) != checksum { return none }
   body = try bytes.try_decode<Body>(file[checksum_size..])
-  prove every written: Body {
-    if bytes.spells(file[checksum_size..], written) { identical(body.notes, written.notes) }
-  } by {
-    copy_is_identical(body, written)
-  }
-
   if body.path == name.path() { body.notes } else { none }
+}
+
+// No file decodes once it's been cut short. This is only tested, so the claims about whole runs
+// have it as their condition.
+pub spec fn refuses_cuts() -> Bool {
+  opaque
+  every file: List<u8> {
+    every notes: Notes {
+      every name: Name {
+        every cut: List<u8> {
+          if spells(file, notes) and cut.is_prefix_of(file) and decode(name, cut) is not none {
+            cut == file
+          }
+        }
+      }
+    }
+  }
 }
 
 // Writing notes to a file and reading them back leaves every text exactly the same.
 pub proof fn reads_back(name: Name, notes: Notes) {
   claim decode(name, encode(name, notes)) == notes
-}
-
-proof fn copy_is_identical(found: Body, written: Body) {
-  require bytes.is_copy(found, written)
-
-  claim identical(found.notes, written.notes)
-
-  maps_go_by_entries()
-  spec ours = found.notes.by_title.entry_list()
-  spec theirs = written.notes.by_title.entry_list()
-  prove ours.size == theirs.size
-  prove every i in 0..ours.size { identical(ours[i], theirs[i]) } by {
-    spec left = ours[i].value.versions
-    spec right = theirs[i].value.versions
-    prove left.size == right.size
-    prove every j in 0..left.size { identical(left[j], right[j]) } by {
-      prove identical(left[j].seen.by_device.entry_list(), right[j].seen.by_device.entry_list())
-    }
-
-    prove identical(left, right)
-  }
-
-  prove identical(ours, theirs)
 }

@@ -38,3 +38,13 @@ test "a file under another name is refused" {
   expect decode(named("changes/phone/1/try-1"), sample()) is not none
   expect decode(named("changes/phone/2/try-1"), sample()) is none
 }
+
+// This is `refuses_cuts`. A checksum can match by chance, so the format has to notice by itself.
+test "any file that's cut short is refused, even if its checksum matches" (notes: Notes) {
+  name = named("snapshots/phone/1/phone=1")
+  body = encode(name, notes).split_off(checksum_size)
+  for size in 0..=body.size {
+    file = concat([crc.crc32c(0, body[..size]).be_bytes(), body[..size]])
+    expect decode(name, file) == if size == body.size { some(notes) } else { none }
+  }
+}

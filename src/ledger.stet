@@ -1,14 +1,15 @@
 // What a file has to hold, given what the devices have put in their change files. This is only for
 // proofs: no device could keep such a record.
 import ./counts { Counts }
+import ./files
 import ./names { FileId, Name }
-import ./notes { Notes, Version }
+import ./notes { Notes, Version, equal_notes_match }
 
 // Every change file that its author has closed, whether or not it's in storage.
 pub spec data Ledger { files: SpecMap<FileId, Notes> }
 
 pub spec fn Ledger.has(self, id: FileId, notes: Notes) -> Bool {
-  @files.get(id) is some(file) and identical(file, notes)
+  @files.get(id) is some(file) and file.matches(notes)
 }
 
 pub spec fn Ledger.extends(self, earlier: Ledger) -> Bool {
@@ -36,11 +37,11 @@ pub spec fn Ledger.is_all_in(self, covers: Counts, notes: Notes) -> Bool {
 pub spec fn Ledger.is_source_of(self, covers: Counts, notes: Notes) -> Bool {
   every title: Text {
     every version: Version {
-      if notes.holds(title, version) {
+      if notes.has_copy(title, version) {
         any id: FileId {
           id.number <= covers.of(id.author)
             and @files.get(id) is some(file)
-            and file.holds(title, version)
+            and file.has_copy(title, version)
         }
       }
     }
@@ -52,6 +53,55 @@ pub spec fn Ledger.vouches_for(self, name: Name, notes: Notes) -> Bool {
   match name {
     :changes(file) => @has(FileId { author: file.author, number: file.number }, notes)
     :snapshot(file) => @adds_up_to(file.covers, notes) and notes.is_tidy()
+  }
+}
+
+pub spec fn Ledger.vouches_for_file(self, name: Name, contents: [u8]) -> Bool {
+  opaque
+  any notes: Notes { files.spells(contents, notes) and @vouches_for(name, notes) }
+}
+
+// What's read from the start of a good file is all of it, and so is good too.
+pub proof fn reading_a_file(ledger: Ledger, name: Name, whole: List<u8>, contents: List<u8>) {
+  require files.refuses_cuts(), ledger.vouches_for_file(name, whole), contents.is_prefix_of(whole)
+
+  claim if files.decode(name, contents) is some(notes) {
+    contents == whole and ledger.vouches_for(name, notes)
+  }
+
+  if files.decode(name, contents) is some(found) {
+    prove contents == whole
+    prove every notes: Notes {
+      if found == notes and ledger.vouches_for(name, notes) { ledger.vouches_for(name, found) }
+    } by {
+      equal_notes_match(found, notes)
+    }
+  }
+}
+
+pub proof fn vouching_goes_by_name(ledger: Ledger, name: Name, same: Name, contents: [u8]) {
+  require ledger.vouches_for_file(name, contents), name == same
+
+  claim ledger.vouches_for_file(same, contents)
+
+  prove every notes: Notes {
+    if ledger.vouches_for(name, notes) { ledger.vouches_for(same, notes) }
+  }
+}
+
+pub proof fn vouching_lasts(earlier: Ledger, later: Ledger) {
+  require later.extends(earlier)
+
+  claim every covers: Counts {
+    every notes: Notes {
+      if earlier.adds_up_to(covers, notes) { later.adds_up_to(covers, notes) }
+    }
+  }
+
+  claim every name: Name {
+    every contents: List<u8> {
+      if earlier.vouches_for_file(name, contents) { later.vouches_for_file(name, contents) }
+    }
   }
 }
 

@@ -19,6 +19,13 @@ pub type Name = changes(ChangesName) | snapshot(SnapshotName)
 // A numbered change file, whichever upload of it is meant.
 pub data FileId { author: Text, number: Number }
 
+pub spec fn Name.author(self) -> Text {
+  match self {
+    :changes(file) => file.author
+    :snapshot(file) => file.author
+  }
+}
+
 pub fn Name.path(self) -> Text {
   claim is_path_of(result, self)
 

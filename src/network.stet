@@ -108,21 +108,22 @@ pub fn Network.wait(edit self, ticks: Ticks) -> List<(Int, Sent)> {
   arrived
 }
 
-pub fn Network.send(edit self, device: Str, request: Request) -> Exchange {
-  claim @sent == old @sent + [request]
-
-  // No fault harms a whole file, unless its name is used again.
-  claim every path: Text {
-    if (old self).keeps(path) and not (request is :put(target, _) and target == path) {
-      @keeps(path)
+// The request is recorded, no fault harms a whole file unless its name is used again, and a
+// download is all or the start of what storage holds.
+pub spec fn Network.follows(self, before: Network, request: Request, reply: Reply) -> Bool {
+  @sent == before.sent + [request]
+    and (every path: Text {
+      if before.keeps(path) and not (request is :put(target, _) and target == path) { @keeps(path) }
+    })
+    and if reply is :contents(contents) {
+      request is :get(path)
+        and @storage.files.get(path) is some(stored)
+        and contents.is_prefix_of(stored)
     }
-  }
+}
 
-  claim if result.reply is :contents(contents) {
-    request is :get(path)
-      and @storage.files.get(path) is some(stored)
-      and contents.is_prefix_of(stored)
-  }
+pub fn Network.send(edit self, device: Str, request: Request) -> Exchange {
+  claim @follows(old self, request, result.reply)
 
   @sent = proof_only(@sent + [request])
   mishap = @next_mishap(device, request.operation())

@@ -1,5 +1,7 @@
 // A set of notes, and how two such sets are merged. A merge gives the same texts in any order and
 // however often it's repeated, so files may arrive late, twice or inside a snapshot.
+part proofs/copies
+
 import ./counts { Counts, is_at_least }
 
 // What one edit made of a note. A deletion is a version too, so that a note can only go away
@@ -34,8 +36,23 @@ pub spec fn Notes.accounts_for(self, earlier: Notes) -> Bool {
   }
 }
 
-pub spec fn Notes.holds(self, title: Text, version: Version) -> Bool {
+spec fn Notes.holds(self, title: Text, version: Version) -> Bool {
   @by_title.get(title) is some(note) and any held in note.versions { identical(held, version) }
+}
+
+// Unlike `holds`, this is known to survive a trip through a file.
+pub spec fn Notes.has_copy(self, title: Text, version: Version) -> Bool {
+  @by_title.get(title) is some(note) and note.has_copy(version)
+}
+
+// Both have the same versions of every note.
+pub spec fn Notes.matches(self, other: Notes) -> Bool {
+  every title: Text {
+    every version: Version {
+      @has_copy(title, version) == other.has_copy(title, version)
+        and @has_seen(title, version) == other.has_seen(title, version)
+    }
+  }
 }
 
 // A version of this note records all the edits that this one does, so it's this one or a later one.
@@ -58,7 +75,9 @@ pub spec fn Notes.has_seen_all(self, other: Notes) -> Bool {
 pub spec fn Notes.is_merge_of(self, first: Notes, second: Notes) -> Bool {
   @has_seen_all(first) and @has_seen_all(second) and every title: Text {
     every version: Version {
-      if @holds(title, version) { first.holds(title, version) or second.holds(title, version) }
+      if @has_copy(title, version) {
+        first.has_copy(title, version) or second.has_copy(title, version)
+      }
     }
   }
 }
@@ -71,7 +90,7 @@ pub spec fn Notes.is_tidy(self) -> Bool {
 spec fn Note.is_tidy(self) -> Bool {
   every first in @versions {
     every second in @versions {
-      if is_at_least(first.seen, second.seen) { identical(first, second) }
+      if is_at_least(first.seen, second.seen) { first == second }
     }
   }
 }

@@ -1,8 +1,15 @@
 // Runs a script's commands on some devices that share one network.
+part proofs/runs
+
 import json
-import ./device { Device, Goal }
-import ./network { Network, Ticks }
+import ./device { Device, Goal, agreement_lasts, stays_in_agreement }
+import ./files
+import ./ledger { Ledger, reading_a_file, vouching_goes_by_name, vouching_lasts }
+import ./names { FileId, Name, a_path_has_one_name, has_changes, is_path_of }
+import ./network { Network, Ticks, was_put }
+import ./notes { Notes }
 import ./report
+import ./requests { Reply, Request }
 import ./script { Command }
 
 pub type World {
@@ -10,7 +17,9 @@ pub type World {
   pub readonly network: Network,
   is_tracing: Bool,
   output: List<Text> = [],
+  record: ProofOnly<Record> = proof_only(Record.empty()),
 }
+  claim if files.refuses_cuts() { @record.explains(@devices, @network) }
 
 pub fn World.new(seed: Int, is_tracing: Bool = false) -> World {
   World { network: Network.new(seed), is_tracing }
@@ -19,11 +28,9 @@ pub fn World.new(seed: Int, is_tracing: Bool = false) -> World {
 // Returns the lines that the command prints. It can only name devices that have been added.
 pub fn World.run(edit self, command: Command) -> List<Text> {
   match command {
-    :add_devices(names) => for name in names { @devices[name] = Device.new(name) }
-    :write(name, title, text) => @devices[name].write(title, text)
-    :delete(name, title) => if not @devices[name].delete(title) {
-      @output.push("{name} has no note {json.quote(title)}, so it deleted nothing")
-    }
+    :add_devices(names) => for name in names { @add(name) }
+    :write(name, title, text) => @write(name, title, text)
+    :delete(name, title) => @delete(name, title)
     :run(goal, names) => {
       @start(goal, names)
       @finish(names)
@@ -34,10 +41,7 @@ pub fn World.run(edit self, command: Command) -> List<Text> {
       @step(name)
     }
     :finish(names) => @finish(names)
-    :crash(name) => {
-      @devices[name].crash()
-      if @is_tracing { @output.push("{@network.now}: {name} crashes") }
-    }
+    :crash(name) => @crash(name)
     :fault(name, operation, mishap) => @network.plan(name, operation, mishap)
     :faults(rate) => @network.fault_rate = rate
     :lag(lag) => @network.lag = lag
@@ -49,6 +53,32 @@ pub fn World.run(edit self, command: Command) -> List<Text> {
   }
 
   replace(edit @output, [])
+}
+
+// A device that took over another's name would use its file names again.
+fn World.add(edit self, name: Str) {
+  require not @devices.has(name)
+
+  @devices[name] = Device.new(name)
+}
+
+fn World.write(edit self, name: Str, title: Str, text: Str) {
+  @devices[name].write(title, text)
+  proof a_local_change_is_explained(@record, @network.sent, (old @devices)[name], @devices[name])
+}
+
+fn World.delete(edit self, name: Str, title: Str) {
+  if not @devices[name].delete(title) {
+    @output.push("{name} has no note {json.quote(title)}, so it deleted nothing")
+  }
+
+  proof a_local_change_is_explained(@record, @network.sent, (old @devices)[name], @devices[name])
+}
+
+fn World.crash(edit self, name: Str) {
+  @devices[name].crash()
+  proof a_local_change_is_explained(@record, @network.sent, (old @devices)[name], @devices[name])
+  if @is_tracing { @output.push("{@network.now}: {name} crashes") }
 }
 
 // A device has one job at a time, so it first finishes any that's under way.
@@ -70,14 +100,28 @@ fn World.finish(edit self, names: [Text]) {
 fn World.step(edit self, name: Str) {
   request = @devices[name].request() else return
   @wait(1)
+  spec was = self
   exchange = @network.send(name, request)
   @devices[name].receive(exchange.reply)
+  spec step = Step {
+    before: was.devices[name],
+    request,
+    reply: exchange.reply,
+    after: @devices[name],
+    was: was.network,
+    now: @network,
+  }
+
+  @record = proof_only(step.added_to(@record))
+  proof if files.refuses_cuts() { a_step_is_explained(was.record, step, was.devices, @devices) }
   if @is_tracing {
     @output.push("{@network.now}: {name} {report.of_exchange(request, exchange)}")
   }
 }
 
 fn World.wait(edit self, ticks: Ticks) {
+  claim identical(@devices, old @devices)
+
   for (tick, sent) in @network.wait(ticks) {
     if @is_tracing {
       @output.push("{tick}: {sent.device} {report.of_request(sent.request)} arrives late")

@@ -110,3 +110,104 @@ pub spec fn Device.keeps_edits_of(self, before: Device) -> Bool {
     identical(@drafts, before.drafts)
   }
 }
+
+// All that the proofs about whole runs need to know of `receive`.
+pub spec fn Device.follows(self, before: Device, reply: Reply) -> Bool {
+  @name == before.name
+    and before.stage() is some(stage)
+    and @has_taken_in(before, wanted_in(stage), reply)
+    and @verifies_honestly(before, reply)
+    and @keeps_edits_of(before)
+    and @names_afresh(before)
+    and if @stage() is some(next) { @may_put(next) }
+}
+
+// A snapshot only becomes verified by being downloaded whole.
+spec fn Device.verifies_honestly(self, before: Device, reply: Reply) -> Bool {
+  if @verified() is some(snapshot) {
+    identical(before.verified(), some(snapshot))
+      or (before.downloaded(reply) is some(name) and identical(name, Name.snapshot(snapshot)))
+  }
+}
+
+spec fn Device.names_afresh(self, before: Device) -> Bool {
+  every name: Name {
+    if before.has_chosen(name) { @has_chosen(name) and @uploading() != name }
+  }
+}
+
+pub spec fn Device.has_read(self, id: FileId) -> Bool { @history.has_read(id) }
+
+// The ledger has what the device has read, just the change files that it has closed, and what it's
+// about to put.
+pub spec fn Device.agrees_with(self, ledger: Ledger) -> Bool {
+  @history.agrees_with(ledger)
+    and (if @outgoing is some(file) {
+      identical(ledger.files.get(FileId { author: @name, number: file.number }), some(file.notes))
+    })
+    and (every id: FileId {
+      if ledger.files.has(id) and id.author == @name { id.number <= @closed_count() }
+    })
+    and if @stage() is some(:putting(name, contents)) {
+      name.author() == @name and @has_chosen(name) and ledger.vouches_for_file(name, contents)
+    }
+}
+
+spec fn Device.closed_count(self) -> Int {
+  if @outgoing is some(file) { file.number } else { @history.covers.of(@name) }
+}
+
+// The ledger, with the device's outgoing file in it.
+pub spec fn Device.entered_in(self, ledger: Ledger) -> Ledger {
+  file = @outgoing else return ledger
+  Ledger {
+    files: ledger.files.with_entry(FileId { author: @name, number: file.number }, file.notes),
+  }
+}
+
+pub spec fn Device.can_trust(self, reply: Reply, ledger: Ledger) -> Bool {
+  if @awaited() is some(name)
+      and reply is :contents(contents)
+      and files.decode(name, contents) is some(notes) {
+    ledger.vouches_for(name, notes)
+  }
+}
+
+pub proof fn stays_in_agreement(before: Device, reply: Reply, after: Device, ledger: Ledger) {
+  require after.follows(before, reply), before.agrees_with(ledger), before.can_trust(reply, ledger)
+
+  claim after.entered_in(ledger).extends(ledger), after.agrees_with(after.entered_in(ledger))
+
+  spec next = after.entered_in(ledger)
+  prove after.history.agrees_with(ledger)
+  prove after.history.covers.of(after.name) >= before.history.covers.of(after.name)
+  vouching_lasts(ledger, next)
+  prove after.history.agrees_with(next)
+  if after.stage() is some(:putting(name, contents)) {
+    if name is :snapshot(_) {
+      prove next.vouches_for(name, after.history.notes)
+    } else if after.outgoing is some(file) {
+      prove next.vouches_for(name, file.notes)
+    }
+
+    prove next.vouches_for_file(name, contents)
+  }
+}
+
+// Other devices' new files make no difference.
+pub proof fn agreement_lasts(device: Device, earlier: Ledger, later: Ledger) {
+  require device.agrees_with(earlier), later.extends(earlier)
+  require every id: FileId {
+    if id.author == device.name and later.files.has(id) { earlier.files.has(id) }
+  }
+
+  claim device.agrees_with(later)
+
+  vouching_lasts(earlier, later)
+}
+
+// It has made no request: at most it has edited a note, or begun or lost a job.
+pub spec fn Device.stands_as(self, before: Device) -> Bool {
+  identical(self, Device { ..before, notes: @notes, drafts: @drafts, activity: @activity })
+    and (identical(@stage(), before.stage()) or @stage() is none | some(:listing))
+}
