@@ -1,5 +1,5 @@
 // Runs a script's commands on some devices that share one network.
-part proofs/runs
+part proofs/rules, proofs/runs
 
 import json
 import ./device { Device, Goal, agreement_lasts, stays_in_agreement }
