@@ -12,6 +12,10 @@ pub data Version {
   text: Text?,   // none for a deletion
 }
 
+pub spec fn Version.replaces(self, other: Version) -> Bool {
+  is_at_least(@seen, other.seen) and not is_at_least(other.seen, @seen)
+}
+
 // A note has several versions if they were written without knowledge of each other.
 pub data Note { versions: List<Version> = [] }
 
@@ -201,20 +205,23 @@ pub spec fn Notes.records(self, title: Text, device: Text, count: Int) -> Bool {
       and any held in note.versions { count <= held.seen.of(device) })
 }
 
+// The version is a new edit by its author, and has seen all that's held here and nothing else.
+pub spec fn Notes.leads_to(self, title: Text, next: Version) -> Bool {
+  not @records(title, next.author, next.seen.of(next.author))
+    and (every held: Version {
+      if @has_seen(title, held) { is_at_least(next.seen, held.seen) }
+    })
+    and every device: Text {
+      @records(title, device, next.seen.of(device) - if device == next.author { 1 } else { 0 })
+    }
+}
+
 // Returns a version that replaces all those that are held of this note.
 pub fn Notes.next_version(self, title: Str, author: Str, take text: Text?) -> Version {
   claim result.author == author and result.text == old text
-
-  // It has seen all that's held, and is a new edit by its author.
+  claim @leads_to(title, result)
   claim every held: Version {
-    if @holds(title, held) { is_at_least(result.seen, held.seen) }
-  }
-
-  claim not @records(title, author, result.seen.of(author))
-
-  // It has seen nothing else.
-  claim every device: Text {
-    @records(title, device, result.seen.of(device) - if device == author { 1 } else { 0 })
+    if @holds(title, held) { result.replaces(held) }
   }
 
   var seen = Counts {}

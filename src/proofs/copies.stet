@@ -52,7 +52,7 @@ proof fn equal_versions_match(first: Note, second: Note) {
   }
 }
 
-proof fn copies_are_equal(a: Version, b: Version, c: Version, d: Version) {
+pub proof fn copies_are_equal(a: Version, b: Version, c: Version, d: Version) {
   require a == b, b == c, d == c
 
   claim a == d
