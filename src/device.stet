@@ -3,13 +3,14 @@
 //
 // A sync lists the files, downloads those that are new, and uploads the device's own edits. A
 // compaction syncs, puts a snapshot, reads it back, lists again and deletes what it supersedes.
-part proofs/steps
+part proofs/authorship, proofs/steps
 
 import ./compaction { Clearing, Verified }
 import ./counts { Counts, Number }
+import ./edits { Edit, are_genuine, are_notes_of }
 import ./files
 import ./history { History }
-import ./ledger { Ledger, vouching_lasts }
+import ./ledger { Ledger, a_good_file_is_genuine, vouching_lasts }
 import ./names { ChangesName, FileId, Name, SnapshotName, is_path_of }
 import ./notes { Notes }
 import ./requests { Reply, Request }
@@ -66,6 +67,7 @@ pub fn Device.new(name: Str) -> Device { Device { name } }
 pub fn Device.write(edit self, title: Str, text: Str) {
   // The note has exactly this text, and no other note changes.
   claim is_edit(old @notes, @notes, title, text)
+  claim @has_made(old self, (old self).next_edit(title, text))
   claim @stands_as(old self)
 
   @change(title, text)
@@ -75,6 +77,12 @@ pub fn Device.write(edit self, title: Str, text: Str) {
 pub fn Device.delete(edit self, title: Str) -> Bool {
   // The note has no text left, and no other note changes.
   claim is_edit(old @notes, @notes, title, none)
+  claim if result {
+    @has_made(old self, (old self).next_edit(title, none))
+  } else {
+    identical(self, old self)
+  }
+
   claim @stands_as(old self)
 
   if @notes.wordings(title).is_empty() { return false }
@@ -93,6 +101,7 @@ spec fn is_edit(before: Notes, after: Notes, title: Text, text: Text?) -> Bool {
 
 fn Device.change(edit self, title: Str, take text: Text?) {
   claim is_edit(old @notes, @notes, title, old text)
+  claim @has_made(old self, (old self).next_edit(title, old text))
 
   version = @notes.next_version(title, @name, text)
   @notes.add(title, version)

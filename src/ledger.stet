@@ -1,8 +1,9 @@
 // What a file has to hold, given what the devices have put in their change files. This is only for
 // proofs: no device could keep such a record.
 import ./counts { Counts }
+import ./edits { Edit, are_genuine }
 import ./files
-import ./names { FileId, Name }
+import ./names { FileId, Name, has_changes }
 import ./notes { Notes, Version, equal_notes_match }
 
 // Every change file that its author has closed, whether or not it's in storage.
@@ -75,6 +76,24 @@ pub proof fn reading_a_file(ledger: Ledger, name: Name, whole: List<u8>, content
       if found == notes and ledger.vouches_for(name, notes) { ledger.vouches_for(name, found) }
     } by {
       equal_notes_match(found, notes)
+    }
+  }
+}
+
+pub spec fn Ledger.is_genuine(self, edits: [Edit]) -> Bool {
+  opaque
+  every id: FileId {
+    if @files.get(id) is some(file) { are_genuine(file, edits) }
+  }
+}
+
+pub proof fn a_good_file_is_genuine(ledger: Ledger, edits: [Edit], name: Name, notes: Notes) {
+  require ledger.is_genuine(edits), ledger.vouches_for(name, notes)
+
+  claim are_genuine(notes, edits)
+  claim every id: FileId {
+    if has_changes(name, id.author, id.number) {
+      ledger.files.get(id) is some(file) and notes.has_seen_all(file)
     }
   }
 }

@@ -76,6 +76,16 @@ pub spec fn Notes.has_seen_all(self, other: Notes) -> Bool {
   }
 }
 
+pub spec fn Notes.has_added(self, before: Notes, title: Text, added: Version) -> Bool {
+  @has_seen_all(before) and @has_seen(title, added) and every other: Text {
+    every version: Version {
+      if @has_copy(other, version) {
+        before.has_copy(other, version) or (other == title and added == version)
+      }
+    }
+  }
+}
+
 pub spec fn Notes.is_merge_of(self, first: Notes, second: Notes) -> Bool {
   @has_seen_all(first) and @has_seen_all(second) and every title: Text {
     every version: Version {
@@ -143,6 +153,8 @@ pub fn Notes.add(edit self, title: Str, version: Version) {
   }
 
   claim (old self).has_seen(title, version) or @holds(title, version)
+
+  claim @has_added(old self, title, version)
 
   @by_title.get_or_insert(title, Note {}).add(version)
 }

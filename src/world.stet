@@ -1,8 +1,11 @@
 // Runs a script's commands on some devices that share one network.
-part proofs/rules, proofs/runs
+part proofs/rules, proofs/runs, proofs/tracing
 
 import json
-import ./device { Device, Goal, agreement_lasts, stays_in_agreement }
+import ./device {
+  Device, Goal, a_reply_loses_no_edit, agreement_lasts, an_edit_is_answered_for, stays_in_agreement,
+}
+import ./edits { Edit, are_consistent, edits_stay_consistent }
 import ./files
 import ./ledger { Ledger, reading_a_file, vouching_goes_by_name, vouching_lasts }
 import ./names { FileId, Name, a_path_has_one_name, has_changes, is_path_of }
@@ -18,8 +21,12 @@ pub type World {
   is_tracing: Bool,
   output: List<Text> = [],
   record: ProofOnly<Record> = proof_only(Record.empty()),
+  edits: ProofOnly<List<Edit>> = proof_only([]),
 }
+  claim every name, device in @devices { device.name == name }
+  // proofs/rules.stet draws the rules in NOTES.md from these two.
   claim if files.refuses_cuts() { @record.explains(@devices, @network) }
+  claim if files.refuses_cuts() { are_traced(@edits, @record.ledger, @devices) }
 
 pub fn World.new(seed: Int, is_tracing: Bool = false) -> World {
   World { network: Network.new(seed), is_tracing }
@@ -27,6 +34,14 @@ pub fn World.new(seed: Int, is_tracing: Bool = false) -> World {
 
 // Returns the lines that the command prints. It can only name devices that have been added.
 pub fn World.run(edit self, command: Command) -> List<Text> {
+  // The edits that the rules speak of are just the script's, so no sync or listing makes one.
+  claim match command {
+    :write(name, title, text) => adds_edit(old @edits, @edits, name, title, text)
+    :delete(name, title) =>
+      identical(@edits, old @edits) or adds_edit(old @edits, @edits, name, title, none)
+    else => identical(@edits, old @edits)
+  }
+
   match command {
     :add_devices(names) => for name in names { @add(name) }
     :write(name, title, text) => @write(name, title, text)
@@ -64,15 +79,26 @@ fn World.add(edit self, name: Str) {
 
 fn World.write(edit self, name: Str, title: Str, text: Str) {
   @devices[name].write(title, text)
+  spec made = (old @devices)[name].next_edit(title, text)
+  @edits = proof_only(@edits + [made])
   proof a_local_change_is_explained(@record, @network.sent, (old @devices)[name], @devices[name])
+  proof if files.refuses_cuts() {
+    an_edit_is_traced(@record.ledger, old @edits, made, old @devices, @devices)
+  }
 }
 
 fn World.delete(edit self, name: Str, title: Str) {
   if not @devices[name].delete(title) {
     @output.push("{name} has no note {json.quote(title)}, so it deleted nothing")
+    return
   }
 
+  spec made = (old @devices)[name].next_edit(title, none)
+  @edits = proof_only(@edits + [made])
   proof a_local_change_is_explained(@record, @network.sent, (old @devices)[name], @devices[name])
+  proof if files.refuses_cuts() {
+    an_edit_is_traced(@record.ledger, old @edits, made, old @devices, @devices)
+  }
 }
 
 fn World.crash(edit self, name: Str) {
@@ -85,7 +111,9 @@ fn World.crash(edit self, name: Str) {
 fn World.start(edit self, goal: Goal, names: [Text]) {
   for name in names {
     @finish([name])
+    spec finished = @devices
     @devices[name].start(goal)
+    proof a_local_change_is_explained(@record, @network.sent, finished[name], @devices[name])
   }
 }
 
@@ -113,7 +141,11 @@ fn World.step(edit self, name: Str) {
   }
 
   @record = proof_only(step.added_to(@record))
-  proof if files.refuses_cuts() { a_step_is_explained(was.record, step, was.devices, @devices) }
+  proof if files.refuses_cuts() {
+    a_step_is_explained(was.record, step, was.devices, @devices)
+    a_step_is_traced(was.record, @edits, step, was.devices, @devices)
+  }
+
   if @is_tracing {
     @output.push("{@network.now}: {name} {report.of_exchange(request, exchange)}")
   }
