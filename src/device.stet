@@ -7,7 +7,9 @@ part proofs/authorship, proofs/steps
 
 import ./compaction { Clearing, Verified }
 import ./counts { Counts, Number }
-import ./edits { Edit, are_genuine, are_notes_of }
+import ./edits {
+  Edit, are_consistent, are_genuine, are_notes_of, survives_in, what_was_seen_survives,
+}
 import ./files
 import ./history { History }
 import ./ledger { Ledger, a_good_file_is_genuine, vouching_lasts }

@@ -172,3 +172,37 @@ proof fn made_versions_fit(edits: [Edit], title: Text, first: Version, second: V
     }
   }
 }
+
+// Tidy notes hold a version that they've seen, until they see one that replaces it.
+pub proof fn just_the_latest_are_held(edits: [Edit], notes: Notes, title: Text, version: Version) {
+  require are_consistent(edits), are_genuine(notes, edits), notes.is_tidy()
+
+  claim if was_made(edits, title, version) and notes.has_seen(title, version) {
+    survives_in(notes, title, version)
+  }
+
+  claim every later: Version {
+    if notes.has_seen(title, later) and later.replaces(version) {
+      not notes.has_copy(title, version)
+    }
+  }
+
+  if was_made(edits, title, version) and notes.has_seen(title, version) {
+    what_was_seen_survives(edits, notes, title, version)
+  }
+
+  prove every later: Version {
+    if notes.has_seen(title, later) and later.replaces(version) {
+      not notes.has_copy(title, version)
+    }
+  } by {
+    spec versions = notes.by_title[title].versions
+    if versions.first_where(held => is_at_least(held.seen, later.seen)) is some(newer)
+        and versions.first_where(held => held == version) is some(older) {
+      prove every device: Text { older.seen.of(device) == version.seen.of(device) }
+      prove is_at_least(newer.seen, older.seen)
+      prove newer == older
+      prove every device: Text { older.seen.of(device) == newer.seen.of(device) }
+    }
+  }
+}

@@ -38,14 +38,16 @@ pub spec fn Ledger.is_all_in(self, covers: Counts, notes: Notes) -> Bool {
 pub spec fn Ledger.is_source_of(self, covers: Counts, notes: Notes) -> Bool {
   every title: Text {
     every version: Version {
-      if notes.has_copy(title, version) {
-        any id: FileId {
-          id.number <= covers.of(id.author)
-            and @files.get(id) is some(file)
-            and file.has_copy(title, version)
-        }
-      }
+      if notes.has_copy(title, version) { @has_among(covers, title, version) }
     }
+  }
+}
+
+pub spec fn Ledger.has_among(self, covers: Counts, title: Text, version: Version) -> Bool {
+  any id: FileId {
+    id.number <= covers.of(id.author)
+      and @files.get(id) is some(file)
+      and file.has_copy(title, version)
   }
 }
 

@@ -93,3 +93,37 @@ pub proof fn an_edit_is_answered_for(
   prove after.has_filed(edits + [made], ledger)
   prove after.shows_what_it_read(ledger)
 }
+
+// The edit survives among those that the device still has to send or confirm.
+pub spec fn Device.has_yet_to_send(self, made: Edit) -> Bool {
+  survives_in(@drafts, made.title, made.version)
+    or (@outgoing is some(file) and survives_in(file.notes, made.title, made.version))
+}
+
+pub spec fn Device.has_sent_all(self) -> Bool { @drafts.by_title.is_empty() and @outgoing is none }
+
+pub proof fn an_edit_waits_or_is_confirmed(
+  device: Device,
+  edits: [Edit],
+  ledger: Ledger,
+  made: Edit,
+) {
+  require are_consistent(edits),
+    ledger.is_genuine(edits),
+    device.answers_for(edits, ledger),
+    device.agrees_with(ledger)
+  require made.version.author == device.name, any each in edits { identical(each, made) }
+
+  claim device.has_yet_to_send(made) or any id: FileId {
+    id.author == device.name
+      and device.has_read(id)
+      and ledger.files.get(id) is some(file)
+      and file.has_seen(made.title, made.version)
+  }
+
+  if device.drafts.has_seen(made.title, made.version) {
+    what_was_seen_survives(edits, device.drafts, made.title, made.version)
+  } else if device.outgoing is some(file) and file.notes.has_seen(made.title, made.version) {
+    what_was_seen_survives(edits, file.notes, made.title, made.version)
+  }
+}

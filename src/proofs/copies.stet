@@ -17,6 +17,20 @@ pub proof fn equal_notes_match(first: Notes, second: Notes) {
   }
 }
 
+pub proof fn copies_are_seen(title: Text) {
+  claim every notes: Notes {
+    every version: Version {
+      if notes.has_copy(title, version) { notes.has_seen(title, version) }
+    }
+  }
+
+  prove every held: Version {
+    every version: Version {
+      if held == version { is_at_least(held.seen, version.seen) }
+    }
+  }
+}
+
 spec fn Note.matches(self, other: Note) -> Bool {
   (if other.is_tidy() { @is_tidy() }) and every version: Version {
     @has_copy(version) == other.has_copy(version) and @has_seen(version) == other.has_seen(version)
