@@ -1,4 +1,5 @@
 // These tests run the real main on a simulated machine.
+import json { quote }
 import server/scenarios { CommandResult, run_command, write_file }
 
 fn with_tool(scene: fn()) { scenarios.run(main, autostart: false, scene) }
@@ -95,6 +96,29 @@ test "a trace shows each request, with what went wrong" with scenarios {
       snapshots/phone/2/phone=1: 78 bytes
     """
   with_tool(() => expect_output("--trace", script, output))
+}
+
+fn expect_note_after_compaction(title: Str, text: Str) {
+  script = "devices a b\nwrite a {quote(title)} {quote(text)}\ncompact a\nsync b"
+  output = run_command("", input: script).stdout
+  for device in ["a", "b"] {
+    expect output.contains(
+      "\n{device}: 1 note\n  {quote(title)} = {quote(text)}\n  missing files: none\n"
+    )
+  }
+
+  expect output.contains("\nstorage: 1 file,") and output.contains("\n  snapshots/a/1/a=1: ")
+}
+
+test "a note with a long title reaches another device through a snapshot" with scenarios {
+  with_tool(() => expect_note_after_compaction("things to pack for the trip", "tent"))
+}
+
+test "any title and text get from the script to the report, through a snapshot" (
+  title: Text,
+  text: Text,
+) with scenarios {
+  with_tool(() => expect_note_after_compaction(title, text))
 }
 
 test "a seed always gives the same run" with scenarios {
