@@ -191,6 +191,13 @@ pub fn Device.receive(edit self, reply: Reply) {
       :busy(Job { goal, stage: @put_snapshot(), setbacks: 0 })
     :synced | :finish => :idle
   }
+
+  // These are the slow parts of `follows`, and are quicker to prove one at a time.
+  proof {
+    prove (old self).stage() is some(was) and @has_taken_in(old self, wanted_in(was), reply)
+    prove @keeps_edits_of(old self)
+    prove @names_afresh(old self)
+  }
 }
 
 fn Device.after(edit self, take stage: Stage, reply: Reply) -> Next {
@@ -275,6 +282,8 @@ fn Device.upload(edit self) -> Next {
 fn Device.put_changes(edit self) -> Stage {
   edit outgoing = @outgoing else panic("a change file is waiting to be sent")
   outgoing.attempts += 1
+
+  // allow(slow-guard): a name is short, and is checked once for each upload.
   name =
     Name.changes(ChangesName { author: @name, number: outgoing.number, attempt: outgoing.attempts })
   :putting(name, files.encode(name, outgoing.notes))
@@ -285,6 +294,8 @@ fn Device.put_changes(edit self) -> Stage {
 fn Device.put_snapshot(edit self) -> Stage {
   @generation += 1
   covers = @history.covers
+
+  // allow(slow-guard): the names are short, and are checked once for each upload.
   name = Name.snapshot(SnapshotName { author: @name, generation: @generation, covers })
   :putting(name, files.encode(name, @history.notes))
 }

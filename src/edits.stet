@@ -65,21 +65,13 @@ pub proof fn a_new_edit_fits(edits: [Edit], notes: Notes, next: Version, earlier
 
   spec title = earlier.title
   spec was = earlier.version
-  prove counts_real_edits(earlier, edits) and number(was) >= 1
   prove notes.records(title, next.author, was.seen.of(next.author))
-  prove was.seen.of(next.author) < number(next)
   if next.seen.of(was.author) >= number(was) and was.author != next.author {
-    prove notes.records(title, was.author, number(was))
     if notes.by_title[title].versions.first_where(held => held.seen.of(was.author) >= number(was))
         is some(held) {
-      prove notes.has_copy(title, held)
-      prove was_made(edits, title, held)
       made_versions_fit(edits, title, held, was)
     }
   }
-
-  prove if next.seen.of(was.author) >= number(was) { notes.has_seen(title, was) }
-  prove if notes.has_seen(title, was) { is_at_least(next.seen, was.seen) }
 }
 
 pub proof fn edits_stay_consistent(edits: [Edit], notes: Notes, next: Edit) {
@@ -106,9 +98,6 @@ pub proof fn edits_stay_consistent(edits: [Edit], notes: Notes, next: Edit) {
   } by {
     a_count_is_real(edits, notes, next.title, device, count)
   }
-
-  prove counts_real_edits(next, edits + [next])
-  prove every earlier in edits { counts_real_edits(earlier, edits + [next]) }
 }
 
 proof fn a_count_is_real(edits: [Edit], notes: Notes, title: Text, device: Text, count: Int) {
@@ -123,7 +112,6 @@ proof fn a_count_is_real(edits: [Edit], notes: Notes, title: Text, device: Text,
 
   if notes.by_title[title].versions.first_where(held => held.seen.of(device) >= count)
       is some(held) {
-    prove notes.has_copy(title, held)
     if edits.first_where(made => made.title == title and made.version == held) is some(counter) {
       prove counts_real_edits(counter, edits) and counter.version.seen.of(device) >= count
     }
@@ -147,8 +135,6 @@ pub proof fn what_was_seen_survives(edits: [Edit], notes: Notes, title: Text, ve
 
   if notes.by_title[title].versions.first_where(held => is_at_least(held.seen, version.seen))
       is some(held) {
-    prove notes.has_copy(title, held)
-    prove was_made(edits, title, held)
     made_versions_fit(edits, title, held, version)
   }
 }

@@ -238,11 +238,7 @@ pub fn Notes.next_version(self, title: Str, author: Str, take text: Text?) -> Ve
 
   var seen = Counts {}
   if @by_title.get(title) is some(note) {
-    for version in note.versions {
-      invariant every device: Text { @records(title, device, seen.of(device)) }
-
-      seen.raise_all(version.seen)
-    }
+    for version in note.versions { seen.raise_all(version.seen) }
   }
 
   seen.raise(author, seen.of(author) + 1)

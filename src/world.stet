@@ -27,7 +27,7 @@ pub type World {
   is_tracing: Bool,
   output: List<Text> = [],
   record: ProofOnly<Record> = proof_only(Record.empty()),
-  edits: ProofOnly<List<Edit>> = proof_only([]),
+  edits: ProofOnly<List<Edit>> = proof_only([]),  // every write and deletion so far
 }
   claim every name, device in @devices { device.name == name }
   // proofs/rules.stet draws the rules in NOTES.md from these two.

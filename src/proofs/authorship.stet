@@ -60,8 +60,6 @@ pub proof fn a_reply_loses_no_edit(
   claim after.answers_for(edits, after.entered_in(ledger)),
     after.entered_in(ledger).is_genuine(edits)
 
-  spec next = after.entered_in(ledger)
-  stays_in_agreement(before, reply, after, ledger)
   if before.awaited() is some(name)
       and reply is :contents(contents)
       and files.decode(name, contents) is some(notes) {
@@ -70,12 +68,6 @@ pub proof fn a_reply_loses_no_edit(
 
   prove are_notes_of(after.notes, after.name, edits)
   prove after.shows_what_it_read(ledger)
-  prove after.shows_what_it_read(next)
-  prove every made in edits {
-    if is_filed(made, ledger) { is_filed(made, next) }
-  }
-
-  prove after.has_filed(edits, next)
 }
 
 pub proof fn an_edit_is_answered_for(
@@ -91,7 +83,6 @@ pub proof fn an_edit_is_answered_for(
 
   prove are_genuine(after.notes, edits + [made]) and are_genuine(after.drafts, edits + [made])
   prove after.has_filed(edits + [made], ledger)
-  prove after.shows_what_it_read(ledger)
 }
 
 // The edit survives among those that the device still has to send or confirm.
@@ -122,6 +113,7 @@ pub proof fn an_edit_waits_or_is_confirmed(
   }
 
   if device.drafts.has_seen(made.title, made.version) {
+    // An edit is a draft first, then in the outgoing file, and then in one that was read back.
     what_was_seen_survives(edits, device.drafts, made.title, made.version)
   } else if device.outgoing is some(file) and file.notes.has_seen(made.title, made.version) {
     what_was_seen_survives(edits, file.notes, made.title, made.version)

@@ -7,7 +7,6 @@ pub proof fn equal_notes_match(first: Notes, second: Notes) {
   claim first.matches(second)
   claim if second.is_tidy() { first.is_tidy() }
 
-  prove every title: Text { first.by_title.get(title) == second.by_title.get(title) }
   prove every title: Text {
     if first.by_title.has(title) and second.by_title.has(title) {
       first.by_title[title].matches(second.by_title[title])
@@ -21,12 +20,6 @@ pub proof fn copies_are_seen(title: Text) {
   claim every notes: Notes {
     every version: Version {
       if notes.has_copy(title, version) { notes.has_seen(title, version) }
-    }
-  }
-
-  prove every held: Version {
-    every version: Version {
-      if held == version { is_at_least(held.seen, version.seen) }
     }
   }
 }

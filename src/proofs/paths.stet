@@ -38,37 +38,14 @@ pub proof fn a_path_has_one_name(path: Text, first: Name, second: Name) {
   claim first == second
 
   if first is :snapshot(one) and second is :snapshot(other) {
-    spec text = path.bytes.parts('/')[3]
-    prove lists(text, one.covers) and lists(text, other.covers)
-    prove every device, count in one.covers.by_device { other.covers.of(device) == count } by {
-      same_count(text, one.covers, other.covers, device, count)
-    }
-
-    prove every device, count in other.covers.by_device { one.covers.of(device) == count } by {
-      same_count(text, other.covers, one.covers, device, count)
-    }
-
-    prove one.covers == other.covers
-  } else if first is :changes(one) and second is :changes(other) {
-    prove path.bytes.parts('/')[3][4..] == signed_decimal(one.attempt)
-    prove path.bytes.parts('/')[3][4..] == signed_decimal(other.attempt)
+    prove every device, count in other.covers.by_device { one.covers.of(device) == count }
   }
-}
-
-proof fn same_count(text: [u8], first: Counts, second: Counts, device: Text, count: Number) {
-  require lists(text, first), lists(text, second), first.of(device) == count
-
-  claim second.of(device) == count
 }
 
 proof fn four_parts(a: [u8], b: [u8], c: [u8], d: [u8]) {
   require not a.has('/'), not b.has('/'), not c.has('/'), not d.has('/')
 
   claim (a + ['/'] + b + ['/'] + c + ['/'] + d).parts('/') == [a, b, c, d]
-
-  parts_join(a, '/', b)
-  parts_join(a + ['/'] + b, '/', c)
-  parts_join(a + ['/'] + b + ['/'] + c, '/', d)
 }
 
 proof fn splits_again(entries: [Text]) {
@@ -80,10 +57,5 @@ proof fn splits_again(entries: [Text]) {
       and every i in 0..entries.size { entries.join(",").parts(',')[i] == entries[i] }
   }
 
-  if entries.size > 1 {
-    splits_again(entries[..entries.size - 1])
-    parts_join(entries[..entries.size - 1].join(","), ',', entries[entries.size - 1])
-  } else if entries.size == 1 {
-    parts_one(entries[0], ',')
-  }
+  if entries.size > 1 { splits_again(entries[..entries.size - 1]) }
 }

@@ -1,12 +1,12 @@
 // The rules in NOTES.md, for every world that a run can reach. Each rests on `files.refuses_cuts`.
 part of world
 
-spec fn World.stores(self, file: Download) -> Bool {
+spec fn World.stores(self, file: StoredFile) -> Bool {
   is_path_of(file.path, file.name) and @network.storage.files.get(file.path) == file.contents
 }
 
 // The file decodes, and has each edit in this change file, or a later one that had seen it.
-spec fn World.finds_in(self, file: Download, id: FileId) -> Bool {
+spec fn World.finds_in(self, file: StoredFile, id: FileId) -> Bool {
   files.decode(file.name, file.contents) is some(notes)
     and @record.ledger.files.get(id) is some(changes)
     and notes.has_seen_all(changes)
@@ -26,17 +26,11 @@ pub proof fn a_deleted_file_stays_covered(world: World, path: Text, deleted: Nam
       }
   }
 
-  prove world.record.explains_requests(world.network.sent)
-  prove deletes_are_justified(world.network.sent, world.record.downloads)
-
   if world.record.downloads.first_where(file => supersedes(file.name, deleted)) is some(verified) {
     spec heir = last_heir(world.record.downloads, verified)
     the_last_heir_is_stored(world, verified)
     superseding_is_an_order(heir.name, verified.name, deleted)
     prove supersedes(heir.name, deleted)
-    prove every id: FileId {
-      if has_changes(deleted, id.author, id.number) { has_changes(heir.name, id.author, id.number) }
-    }
   }
 }
 
@@ -55,14 +49,13 @@ pub proof fn only_an_edit_removes_a_text(world: World, name: Text, title: Text, 
     }
   }
 
-  prove device.answers_for(world.edits, world.record.ledger)
   copies_are_seen(title)
   just_the_latest_are_held(world.edits, device.notes, title, version)
 }
 
 // Rule 4. Any snapshot in storage that decodes has exactly those versions of its change files that
 // no other version in them replaces.
-pub proof fn a_snapshot_is_exact(world: World, file: Download, title: Text, version: Version) {
+pub proof fn a_snapshot_is_exact(world: World, file: StoredFile, title: Text, version: Version) {
   require files.refuses_cuts(), world.stores(file)
 
   spec ledger = world.record.ledger
@@ -76,19 +69,8 @@ pub proof fn a_snapshot_is_exact(world: World, file: Download, title: Text, vers
 
   if file.name is :snapshot(snapshot) and files.decode(file.name, file.contents) is some(notes) {
     a_stored_file_is_good(world, file)
-    a_good_file_is_genuine(ledger, world.edits, file.name, notes)
     just_the_latest_are_held(world.edits, notes, title, version)
     copies_are_seen(title)
-    prove ledger.is_all_in(snapshot.covers, notes)
-    prove every other: Version {
-      if ledger.has_among(snapshot.covers, title, other) {
-        notes.has_seen(title, other) and was_made(world.edits, title, other)
-      }
-    }
-
-    prove every other: Version {
-      if notes.has_copy(title, other) { ledger.has_among(snapshot.covers, title, other) }
-    }
   }
 }
 
@@ -107,7 +89,6 @@ pub proof fn no_edit_is_lost(world: World, index: Size) {
 
   spec author = made.version.author
   spec ledger = world.record.ledger
-  prove world.record.explains_device(world.devices[author], world.network.sent)
   an_edit_waits_or_is_confirmed(world.devices[author], world.edits, ledger, made)
   prove every id: FileId {
     if world.devices[author].has_read(id) {
@@ -126,7 +107,6 @@ pub proof fn no_edit_is_lost(world: World, index: Size) {
   } by {
     a_stored_file_is_good(world, file)
     if files.decode(file.name, file.contents) is some(notes) {
-      a_good_file_is_genuine(ledger, world.edits, file.name, notes)
       what_was_seen_survives(world.edits, notes, made.title, made.version)
     }
   }
@@ -141,7 +121,6 @@ pub proof fn only_what_was_seen_is_replaced(world: World, name: Text, index: Siz
   claim device.next_edit(earlier.title, text).version.replaces(earlier.version)
     == device.notes.has_seen(earlier.title, earlier.version)
 
-  prove device.answers_for(world.edits, world.record.ledger)
   a_new_edit_fits(world.edits, device.notes, device.next_edit(earlier.title, text).version, earlier)
 }
 
@@ -175,7 +154,7 @@ pub proof fn synced_devices_agree(world: World, name: Text, title: Text, version
 }
 
 // A file in storage that decodes holds what its name says, and only edits that the script made.
-pub proof fn a_stored_file_is_good(world: World, file: Download) {
+pub proof fn a_stored_file_is_good(world: World, file: StoredFile) {
   require files.refuses_cuts(), world.stores(file)
 
   claim if files.decode(file.name, file.contents) is some(notes) {
@@ -183,8 +162,6 @@ pub proof fn a_stored_file_is_good(world: World, file: Download) {
   }
 
   spec sent = world.network.sent
-  prove world.record.explains_requests(sent)
-  prove puts_are_right(sent, world.record.ledger) and was_put(sent, file.path, file.contents)
   if sent.first_where(
     request => request is :put(path, whole)
       and path == file.path
@@ -209,12 +186,18 @@ pub proof fn what_was_read_stays_stored(world: World, name: Text, id: FileId) {
   if world.record.downloads.first_where(file => has_changes(file.name, id.author, id.number))
       is some(source) {
     the_last_heir_is_stored(world, source)
-    prove has_changes(last_heir(world.record.downloads, source).name, id.author, id.number)
+    spec heir = last_heir(world.record.downloads, source)
+    prove has_changes(heir.name, id.author, id.number)
+
+    // The file that was read may be gone, but its last heir isn't.
+    prove world.stores(heir)
+      and world.finds_in(heir, id)
+      and any held in world.record.downloads { identical(held, heir) }
   }
 }
 
 // Follows snapshots that supersede one another, up to one that nothing does.
-spec fn last_heir(downloads: [Download], file: Download) -> Download {
+spec fn last_heir(downloads: [StoredFile], file: StoredFile) -> StoredFile {
   claim identical(result, file)
     or (supersedes(result.name, file.name) and any held in downloads { identical(held, result) })
   claim not is_superseded(result.name, downloads)
@@ -230,7 +213,7 @@ proof fn superseding_is_an_order(first: Name, second: Name, third: Name) {
   claim not supersedes(first, first)
 }
 
-proof fn the_last_heir_is_stored(world: World, file: Download) {
+proof fn the_last_heir_is_stored(world: World, file: StoredFile) {
   require files.refuses_cuts(), any held in world.record.downloads { identical(held, file) }
 
   claim world.stores(last_heir(world.record.downloads, file))
@@ -242,12 +225,12 @@ proof fn the_last_heir_is_stored(world: World, file: Download) {
 
   spec heir = last_heir(world.record.downloads, file)
   spec sent = world.network.sent
-  prove world.record.explains_requests(sent)
   prove deletes_are_justified(sent, world.record.downloads)
     and were_whole(world.record.downloads, sent)
     and puts_are_right(sent, world.record.ledger)
   prove is_path_of(heir.path, heir.name) and sent.has(:put(heir.path, heir.contents))
+
+  // Nothing supersedes it, so nobody has asked to delete it.
   prove not sent.has(:delete(heir.path))
-  prove world.network.keeps(heir.path)
   reading_a_file(world.record.ledger, heir.name, heir.contents, heir.contents)
 }

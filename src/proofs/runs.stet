@@ -2,11 +2,11 @@
 // whatever a device or the network does next.
 part of world
 
-// A file that a device has downloaded whole.
-data Download { name: Name, path: Text, contents: List<u8> }
+// A file as storage has it, or once had it.
+data StoredFile { name: Name, path: Text, contents: List<u8> }
 
-// What has happened so far.
-spec data Record { ledger: Ledger, downloads: List<Download> }
+// What has happened so far. `downloads` has every file that a device has downloaded whole.
+spec data Record { ledger: Ledger, downloads: List<StoredFile> }
 
 spec fn Record.empty() -> Record {
   Record { ledger: Ledger { files: SpecMap<FileId, Notes>() }, downloads: [] }
@@ -25,11 +25,11 @@ spec fn Record.after(
   }
 }
 
-spec fn downloads_in(device: Device, request: Request, reply: Reply) -> [Download] {
+spec fn downloads_in(device: Device, request: Request, reply: Reply) -> [StoredFile] {
   if device.downloaded(reply) is some(name)
       and request is :get(path)
       and reply is :contents(contents) {
-    [Download { name, path, contents }]
+    [StoredFile { name, path, contents }]
   } else {
     []
   }
@@ -81,7 +81,7 @@ spec fn knows_its_names(device: Device, sent: [Request]) -> Bool {
 }
 
 // All that the device has read or verified was once whole in storage.
-spec fn is_backed(device: Device, downloads: [Download]) -> Bool {
+spec fn is_backed(device: Device, downloads: [StoredFile]) -> Bool {
   (every id: FileId {
     if device.has_read(id) {
       any download in downloads { has_changes(download.name, id.author, id.number) }
@@ -114,7 +114,7 @@ spec fn puts_never_differ(sent: [Request]) -> Bool {
   }
 }
 
-spec fn is_superseded(name: Name, downloads: [Download]) -> Bool {
+spec fn is_superseded(name: Name, downloads: [StoredFile]) -> Bool {
   any download in downloads { supersedes(download.name, name) }
 }
 
@@ -123,7 +123,7 @@ spec fn supersedes(first: Name, second: Name) -> Bool {
   first is :snapshot(snapshot) and snapshot.supersedes(second)
 }
 
-spec fn deletes_are_justified(sent: [Request], downloads: [Download]) -> Bool {
+spec fn deletes_are_justified(sent: [Request], downloads: [StoredFile]) -> Bool {
   opaque
   every request in sent {
     every name: Name {
@@ -132,7 +132,7 @@ spec fn deletes_are_justified(sent: [Request], downloads: [Download]) -> Bool {
   }
 }
 
-spec fn were_whole(downloads: [Download], sent: [Request]) -> Bool {
+spec fn were_whole(downloads: [StoredFile], sent: [Request]) -> Bool {
   opaque
   every file in downloads {
     is_path_of(file.path, file.name)
@@ -178,15 +178,10 @@ proof fn a_download_is_right(record: Record, step: Step) {
       and step.reply is :contents(contents)
       and step.now.storage.files.get(path) is some(stored) {
     prove puts_are_right(step.was.sent, record.ledger) and puts_never_differ(step.was.sent)
-    prove was_put(step.now.sent, path, stored)
     if step.now.sent.first_where(
       request => request is :put(target, whole) and target == path and stored.is_prefix_of(whole)
     ) is some(:put(_, whole)) {
-      prove step.was.sent.has(:put(path, whole))
-      prove record.ledger.vouches_for_file(name, whole)
-      prefix_on(contents, stored, whole)
       reading_a_file(record.ledger, name, whole, contents)
-      prove stored == whole
     }
   }
 }
@@ -199,7 +194,6 @@ proof fn a_step_puts_the_right_file(record: Record, step: Step) {
   prove puts_are_right(step.was.sent, record.ledger) and puts_never_differ(step.was.sent)
 
   if step.request is :put(path, contents) and step.before.uploading() is some(name) {
-    prove not is_taken(name, step.was.sent)
     prove every same: Name {
       if is_path_of(path, same) { record.ledger.vouches_for_file(same, contents) }
     } by {
@@ -213,10 +207,6 @@ proof fn a_step_takes_one_name(record: Record, step: Step, name: Name) {
   require step.starts_from(record), is_taken(name, step.now.sent), not is_taken(name, step.was.sent)
 
   claim name.author() == step.before.name and step.before.has_chosen(name)
-
-  if step.request is :put(path, _) and step.before.uploading() is some(chosen) {
-    a_path_has_one_name(path, chosen, name)
-  }
 }
 
 proof fn a_step_deletes_justly(record: Record, step: Step) {
@@ -274,19 +264,15 @@ proof fn a_step_explains_its_request(record: Record, step: Step) {
   a_step_deletes_justly(record, step)
   a_step_explains_its_device(record, step)
   vouching_lasts(record.ledger, next.ledger)
-  prove puts_are_right(step.now.sent, next.ledger)
   prove were_whole(record.downloads, step.was.sent)
-  prove were_whole(next.downloads, step.now.sent)
 }
 
-proof fn a_step_spares_a_download(record: Record, step: Step, file: Download) {
+proof fn a_step_spares_a_download(record: Record, step: Step, file: StoredFile) {
   require step.starts_from(record),
     step.was.keeps(file.path),
     step.was.sent.has(:put(file.path, file.contents))
 
   claim step.now.keeps(file.path)
-
-  if step.before.uploading() is some(name) { prove not is_taken(name, step.was.sent) }
 }
 
 proof fn a_step_spares_another_device(record: Record, step: Step, other: Device) {
@@ -296,34 +282,7 @@ proof fn a_step_spares_another_device(record: Record, step: Step, other: Device)
 
   claim step.added_to(record).explains_device(other, step.now.sent)
 
-  a_step_explains_its_device(record, step)
   agreement_lasts(other, record.ledger, step.added_to(record).ledger)
-  prove every name: Name {
-    if is_taken(name, step.now.sent) and not is_taken(name, step.was.sent) {
-      name.author() == step.before.name
-    }
-  } by {
-    a_step_takes_one_name(record, step, name)
-  }
-
-  prove knows_its_names(other, step.now.sent)
-  prove is_backed(other, step.added_to(record).downloads)
-}
-
-proof fn a_step_spares_a_free_name(record: Record, step: Step, author: Text) {
-  require step.starts_from(record),
-    author != step.before.name,
-    record.has_nothing_by(author, step.was.sent)
-
-  claim step.added_to(record).has_nothing_by(author, step.now.sent)
-
-  prove every name: Name {
-    if is_taken(name, step.now.sent) and not is_taken(name, step.was.sent) {
-      name.author() == step.before.name
-    }
-  } by {
-    a_step_takes_one_name(record, step, name)
-  }
 }
 
 // Just this device has changed.
@@ -345,7 +304,6 @@ proof fn a_step_is_explained(
   claim step.added_to(record).explains(updated, step.now)
 
   spec next = step.added_to(record)
-  prove step.after.name == step.before.name
   a_download_is_right(record, step)
   a_step_explains_its_device(record, step)
   a_step_explains_its_request(record, step)
@@ -353,12 +311,6 @@ proof fn a_step_is_explained(
     if name != step.before.name { next.explains_device(other, step.now.sent) }
   } by {
     a_step_spares_another_device(record, step, other)
-  }
-
-  prove every name: Text {
-    if not devices.has(name) { next.has_nothing_by(name, step.now.sent) }
-  } by {
-    a_step_spares_a_free_name(record, step, name)
   }
 
   prove were_whole(record.downloads, step.was.sent)

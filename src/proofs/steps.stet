@@ -182,16 +182,6 @@ pub proof fn stays_in_agreement(before: Device, reply: Reply, after: Device, led
   prove after.history.agrees_with(ledger)
   prove after.history.covers.of(after.name) >= before.history.covers.of(after.name)
   vouching_lasts(ledger, next)
-  prove after.history.agrees_with(next)
-  if after.stage() is some(:putting(name, contents)) {
-    if name is :snapshot(_) {
-      prove next.vouches_for(name, after.history.notes)
-    } else if after.outgoing is some(file) {
-      prove next.vouches_for(name, file.notes)
-    }
-
-    prove next.vouches_for_file(name, contents)
-  }
 }
 
 // Other devices' new files make no difference.
@@ -202,8 +192,6 @@ pub proof fn agreement_lasts(device: Device, earlier: Ledger, later: Ledger) {
   }
 
   claim device.agrees_with(later)
-
-  vouching_lasts(earlier, later)
 }
 
 // It has made no request: at most it has edited a note, or begun or lost a job.

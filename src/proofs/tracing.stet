@@ -52,10 +52,8 @@ proof fn an_edit_is_traced(
   claim are_traced(edits + [made], ledger, updated)
 
   spec author = made.version.author
-  prove devices[author].answers_for(edits, ledger)
   edits_stay_consistent(edits, devices[author].notes, made)
   an_edit_is_answered_for(devices[author], made, updated[author], edits, ledger)
-  prove ledger.is_genuine(edits + [made])
   prove every name, other in devices {
     if name != author { other.answers_for(edits + [made], ledger) }
   }
