@@ -77,28 +77,55 @@ src/compaction.stet decide what may be deleted, and src/notes.stet merges notes.
 src/storage.stet, src/network.stet and src/world.stet.
 
 ## What's proved
-- A device only asks to delete a file that a verified snapshot supersedes. By their names, that
-  snapshot covers every change file that the deleted one does. Verifying is a check that's made on
-  each compaction: what storage returned has to hold exactly the notes that the device has read.
+### For every run
+These hold after each request, for any script, number of devices, faults, lags and crashes that the
+simulation allows. They're proved of the code that runs, and src/proofs/rules.stet states them. They
+have one condition, which is only tested: **a file that was cut short never decodes.**
+
+- From the moment that a device asks to delete a file, storage always has another file, a snapshot of
+  all its changes, that has been read back whole. So compactions can't undo each other.
+- Whatever the listings leave out, a device has each edit in the files that it has read, or a later
+  one that replaces it. Every text and deletion that it has is one that the script made.
+- A snapshot that decodes has exactly those edits in its change files that no other in them replaces,
+  with their titles and texts unchanged.
+- Each edit, or a later one that replaces it, is either waiting on its device to be sent, or in a
+  whole file in storage. An edit replaces just those that its device had seen, directly or through an
+  edit that replaced them.
+- Once every device has sent its edits, one that has read all their files has exactly the edits that
+  nobody replaced.
+
+The proofs keep a record that the program doesn't: each edit (src/edits.stet), each change file
+(src/ledger.stet) and each request. src/proofs/runs.stet and src/proofs/tracing.stet show that every
+step keeps the devices and storage in agreement with it.
+
+### For every call, with no condition
+- A device only asks to delete a file that a verified snapshot supersedes. Verifying is a check that's
+  made on each compaction: what storage returned has to hold exactly the notes that were to be put.
 - No two snapshots supersede each other, and nor does a ring of them.
-- If the verified snapshot, or one that supersedes it, is in storage, then such a deletion leaves
-  every file either there or superseded by one that is. This is proved for one deletion from any set
-  of names, and not for whole runs.
 - A listing, a failed request or a file that's not found never changes a device's notes. Nor does
   putting a snapshot, reading it back or deleting files.
-- Whatever a device reads, each text that it holds stays exactly as it is, or gives way to a later
-  edit or deletion that had seen it. A merge never makes up or alters a text.
-- Notes that are written to a file read back exactly the same.
+- A merge keeps each text that was held, and each that comes in, unless it has an edit that had seen
+  it. It never makes up or alters a text, and never keeps one beside its replacement.
+- A write leaves the note with just that text, a deletion leaves it with none, and neither changes
+  another note.
+- The list of notes that a report is made from has each text that the device holds, under its own
+  title, and nothing else.
+- Different files have different paths. Notes that are written to a file read back exactly the same.
+
+### Where the proofs stop
+They say nothing of a run that panics, and don't say that a job ever gets anywhere. Their storage is
+the simulation's, which may cut a file short, but never alters its bytes or loses it. Their crash loses
+only the job under way. Two things are checked at run time, though the script's reader has refused
+them already: a device's name has to fit in a path, and mustn't be taken.
 
 ## What's only tested
-- That a snapshot has exactly the texts of the change files that its name covers, and so that a new
-  device reads the same notes before and after a compaction.
-- That edits arrive, that no name is used twice, that damaged files are noticed, and that all devices
-  end up with just the texts that nobody replaced.
-- What the proofs rest on: that an edit records just the edits that its device had seen, and that
-  different names have different paths.
-- Missing files, scripts, reports and the simulation itself.
+- That a file which is cut short or otherwise damaged is refused.
+- That syncing makes progress: paths read back as names, edits get sent, listed files get read, and
+  so all devices end up with the same notes. Also that a compaction clears out what it can.
+- Reading scripts, printing reports, the order of notes in them, missing files and storage use.
+- That the simulation has the faults and lags that a script asks for.
 
-src/world.tests checks the rules in NOTES.md after every request of random runs with three devices.
+src/world.tests makes random runs of three devices, with any titles and texts. After every request, it
+compares the devices and storage with src/model.tests, which shares no code with the program.
 src/device.tests tries every order of two compactions' requests, from their snapshots' puts onward,
 and test/large.sh runs 100,000 edits.
