@@ -100,12 +100,13 @@ step keeps the devices and storage in agreement with it.
 
 ### For every call, with no condition
 - A device only asks to delete a file that a verified snapshot supersedes. Verifying is a check that's
-  made on each compaction: what storage returned has to hold exactly the notes that were to be put.
+  made on each compaction: what storage returned has to hold exactly the device's history.
 - No two snapshots supersede each other, and nor does a ring of them.
 - A listing, a failed request or a file that's not found never changes a device's notes. Nor does
   putting a snapshot, reading it back or deleting files.
-- A merge keeps each text that was held, and each that comes in, unless it has an edit that had seen
-  it. It never makes up or alters a text, and never keeps one beside its replacement.
+- A merge keeps each text that was held, and each that comes in, unless it has an edit whose counts
+  say that it had seen it. It never makes up or alters a text, and a device never keeps one beside its
+  replacement.
 - A write leaves the note with just that text, a deletion leaves it with none, and neither changes
   another note.
 - The list of notes that a report is made from has each text that the device holds, under its own
