@@ -119,6 +119,9 @@ the simulation's, which may cut a file short, but never alters its bytes or lose
 only the job under way. Two things are checked at run time, though the script's reader has refused
 them already: a device's name has to fit in a path, and mustn't be taken.
 
+`stet prove` also lists as assumed that the proofs' record can be worked out. For that it repeats two
+things that a device has just done: decoding a reply, and making an edit.
+
 ## What's only tested
 - That a file which is cut short or otherwise damaged is refused.
 - That syncing makes progress: paths read back as names, edits get sent, listed files get read, and
