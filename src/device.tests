@@ -77,6 +77,17 @@ test "a gap in the numbers is a missing file, and the later files are still read
   expect laptop.texts() == ["a=1", "b=1", "c=1"] and laptop.missing().is_empty()
 }
 
+test "a file that first shows in a compaction's second listing is missing" {
+  var network = Network.new(1), laptop = Device.new("laptop")
+  var phone = phone_with(["a"], edit network)
+  phone.start(:compact)
+  phone.step(edit network)
+  laptop.write("b", "1")
+  laptop.run(:sync, edit network)
+  phone.finish(edit network)
+  expect phone.missing() == [FileId { author: "laptop", number: 1 }]
+}
+
 test "an edit arrives whatever happens to a request" {
   var network = Network.new(1)
   network.fail_next("phone", each(Operation.all), each(Fault.all))
