@@ -19,6 +19,8 @@ pub type Model {
   devices: Map<Text, Known> = Map(),
   drafts: Map<Text, Known> = Map(),
   files: Map<ChangeFile, Known> = Map(),
+  hinted: Map<Text, Set<ChangeFile>> = Map(),  // by the listings that each device has had
+  downloaded: Map<Text, Set<ChangeFile>> = Map(),
 }
 
 pub fn Model.new() -> Model { Model {} }
@@ -48,6 +50,26 @@ pub fn Model.upload(edit self, file: ChangeFile) {
 
 pub fn Model.download(edit self, device: Str, files: [ChangeFile]) {
   for file in files { @devices.get_or_insert(device, Known {}).learn(@files[file]) }
+  @downloaded.get_or_insert(device, Set()).extend(files)
+}
+
+pub fn Model.list(edit self, device: Str, files: [ChangeFile]) {
+  @hinted.get_or_insert(device, Set()).add_all(with_earlier(files))
+}
+
+// A file's number shows that its author has written all those before it.
+fn with_earlier(files: [ChangeFile]) -> Set<ChangeFile> {
+  var all = Set<ChangeFile>()
+  for (author, highest) in Set.of(files) {
+    for number in 1..=highest { all.add((copy author, number)) }
+  }
+
+  all
+}
+
+pub fn Model.missed_by(self, device: Str) -> Set<ChangeFile> {
+  (@hinted.get(device) else Set()).difference(@downloaded.get(device) else Set())
+    .filter(((author, _)) => author != device)
 }
 
 pub fn Model.shown_by(self, device: Str) -> Texts {

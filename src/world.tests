@@ -88,9 +88,13 @@ fn Audit.act(edit self, action: Action) {
   }
 }
 
-// Has a device make a request, and tells the model what it downloads and what it will upload.
+// Has a device make a request, and tells the model what it lists, downloads and will upload.
 fn Audit.step(edit self, device: Str) {
-  if @world.devices[device].request() is some(:get(path)) and @will_arrive_whole(device, path) {
+  request = @world.devices[device].request() else panic("the device is busy")
+  reply = @coming_reply(device, request)
+  if reply is :listing(paths) {
+    @model.list(device, paths.flat_map(path => change_files_in(named(path))))
+  } else if request is :get(path) and reply == :contents(@uploads[path]) {
     @model.download(device, change_files_in(named(path)))
   }
 
@@ -103,10 +107,10 @@ fn Audit.step(edit self, device: Str) {
 }
 
 // A copy of the network makes the same random choices as the real one is about to.
-fn Audit.will_arrive_whole(self, device: Str, path: Str) -> Bool {
+fn Audit.coming_reply(self, device: Str, request: Request) -> Reply {
   var network = copy @world.network
   _ = network.wait(1)
-  network.send(device, :get(path)).reply == :contents(@uploads[path])
+  network.send(device, request).reply
 }
 
 // A tick at a time, so that the checks see what each tick's late requests do.
@@ -123,6 +127,12 @@ fn Audit.run(edit self, command: Command) {
   // Rules 3 and 5: a device shows each text that it has written or read, until it learns of an edit
   // that replaced it, and shows nothing else.
   for name, device in @world.devices { expect shown_texts(device.notes) == @model.shown_by(name) }
+
+  // It's missing just the files that any of its listings has hinted at, and that it hasn't read.
+  for name, device in @world.devices {
+    missing = device.missing().map(file => (copy file.author, Int(file.number)))
+    expect Set.of(missing) == @model.missed_by(name)
+  }
 
   if @world.network.storage.files != files_before { @check_storage(files_before.keys()) }
 }
