@@ -207,7 +207,10 @@ fn Device.after(edit self, take stage: Stage, reply: Reply) -> Next {
   // A put isn't repeated, or believed. Whatever its reply, the file is read back.
   if reply is :failed and stage is not :putting(_, _) { return :setback(stage) }
   match take stage {
-    :listing => @download(@plan_downloads(listed_names(reply)))
+    :listing => {
+      listed = @read_listing(reply)
+      @download(@plan_downloads(listed))
+    }
     :downloading(queue) => {
       var rest: List<Name> = queue
       name = rest.pop() else panic("the queue isn't empty")
@@ -226,23 +229,25 @@ fn Device.after(edit self, take stage: Stage, reply: Reply) -> Next {
       :setback(@put_changes())
     }
     :checking_snapshot(file) => @check_snapshot(file, reply)
-    :listing_again(snapshot) => clear(Clearing.plan(snapshot, listed_names(reply)))
+    :listing_again(snapshot) => clear(Clearing.plan(snapshot, @read_listing(reply)))
     :clearing(clearing) => clear(clearing.rest())
   }
 }
 
-fn listed_names(reply: Reply) -> List<Name> {
+// Returns the names in a listing, and remembers that those files exist.
+fn Device.read_listing(edit self, reply: Reply) -> List<Name> {
   :listing(paths) = reply else panic("storage answers a list with a listing")
-  paths.filter_map(path => names.parse(path))
-}
-
-// The widest snapshot is read first, since it may make the other files needless.
-fn Device.plan_downloads(edit self, listed: [Name]) -> List<Name> {
+  listed = paths.filter_map(path => names.parse(path))
   for name in listed {
     @history.hear_of(name)
     if name is :snapshot(file) { @generation = max(@generation, file.generation) }
   }
 
+  listed
+}
+
+// The widest snapshot is read first, since it may make the other files needless.
+fn Device.plan_downloads(self, listed: [Name]) -> List<Name> {
   listed.filter(name => @history.lacks(name)).sorted_by(name => match name {
     :changes(file) => -file.number
     :snapshot(file) => file.covers.by_device.values().sum(count => Int(count))
