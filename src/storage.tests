@@ -32,6 +32,15 @@ test "a deleted file is still listed for a while" {
   expect storage.listing(6).is_empty()
 }
 
+test "a delete takes its whole lag, though a repeated put shows in the meantime" {
+  var storage = Storage.new()
+  storage.put("a", "one", now: 0, lag: 100)
+  storage.put("a", "one", now: 20, lag: 100)
+  expect storage.handle(:delete("a"), 110, 100) == :done
+  expect storage.listing(209) == ["a"]
+  expect storage.listing(210).is_empty()
+}
+
 test "hiding a folder hides just what's in it" {
   var storage = Storage.new()
   for path in ["a/1/x", "a/10/x", "b"] { storage.put(path, "") }
