@@ -57,3 +57,47 @@ test "a repeated put or delete is only counted once" {
   for _ in 0..2 { _ = storage.handle(:delete("b"), 0, 0) }
   expect (storage.used_bytes, storage.peak_bytes) == (3, 8)
 }
+
+// Lags are longer than the pauses between requests, so that they overlap.
+type Pause = Int where 0 <= it <= 3
+type ShortLag = Int where 0 <= it <= 12
+type File = a | b
+
+data Change { file: File, is_put: Bool, lag: ShortLag, pause: Pause }
+
+test "a listing goes by each file's latest put or delete whose lag is over" (
+  changes: List<Change>,
+) {
+  var storage = Storage.new(), now = 0, made = List<(Int, Change)>()
+  for change in changes {
+    request: Request = if change.is_put {
+      :put(change.file.name, [])
+    } else {
+      :delete(change.file.name)
+    }
+
+    expect storage.handle(request, now, change.lag) == :done
+    made.push((now, change))
+    for tick in now..=now + 12 {
+      var later = copy storage
+      expect later.listing(tick) == expected_listing(made, tick)
+    }
+
+    now += change.pause
+  }
+}
+
+// Each change comes with the tick at which it was made.
+fn expected_listing(made: [(Int, Change)], now: Int) -> List<Text> {
+  var listed = Set<Text>()
+  for (tick, change) in made {
+    if tick + change.lag > now { continue }
+    if change.is_put {
+      listed.add(change.file.name)
+    } else {
+      _ = listed.swap_remove(change.file.name)
+    }
+  }
+
+  listed.keys().sorted()
+}
