@@ -37,4 +37,5 @@ The spec is silent on these, so each has a choice that the owner may want to cha
 - Deleting a note that the device doesn't show prints a line, and the script goes on.
 - A deleted note's title stays in snapshots for good, without its text, so that an old file can't
   bring it back.
-- Only listings lag. A get always sees what storage holds.
+- Only listings lag: they go by each file's latest put or delete whose lag is over. A get always sees
+  what storage holds.
