@@ -56,6 +56,12 @@ test "a mistake is explained, with its line" {
   expect message(`write a list "\q"`) == "a quoted text isn't a JSON string"
 }
 
+test "half a surrogate pair is refused, and a whole one is read" {
+  half = each(`\ud83d`, `\ude00`, `\ude00\ud83d`)
+  expect message("write a \"{half}\" milk") == "a quoted text has half a surrogate pair"
+  expect command(`write a "\ud83d\ude00" "\\ud83d"`) == :write("a", "\u{1f600}", `\ud83d`)
+}
+
 test "no line makes the parser panic" (verb: Verb, before: Text, after: Text) {
   _ = parse("devices a\n{verb.name} a {before} \"{after}") catch _ {}
 }
