@@ -39,3 +39,4 @@ The spec is silent on these, so each has a choice that the owner may want to cha
   bring it back.
 - Only listings lag: they go by each file's latest put or delete whose lag is over. A get always sees
   what storage holds.
+- Half a surrogate pair, such as `"\ud83d"`, is a mistake in the script.

@@ -181,5 +181,10 @@ fn quoted_size(text: Str) -> Size {
 }
 
 fn unquote(quoted: Str) -> Text {
+  // Each half would be read as U+FFFD, so different titles would name the same note.
+  if json.has_lone_surrogate(quoted) {
+    fail Problem { message: "a quoted text has half a surrogate pair" }
+  }
+
   json.try_decode<Text>(quoted) else fail Problem { message: "a quoted text isn't a JSON string" }
 }
