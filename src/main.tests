@@ -121,6 +121,13 @@ test "any title and text get from the script to the report, through a snapshot" 
   with_tool(() => expect_note_after_compaction(title, text))
 }
 
+test "a note can't steer the terminal, or reverse the report's text" with scenarios {
+  with_tool(() => {
+    output = run_command("", input: "devices a\nwrite a \u{202e}list \u{9b}2J\u{7f}").stdout
+    expect output.contains(`  "\u202elist" = "\u009b2J\u007f"`)
+  })
+}
+
 test "a seed always gives the same run" with scenarios {
   script = "devices a b\nfaults 50\nlag 0 9\nwrite a list milk\ncompact a b\ncompact a b"
   with_tool(() => {
