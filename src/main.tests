@@ -128,6 +128,29 @@ test "a note can't steer the terminal, or reverse the report's text" with scenar
   })
 }
 
+test "no line of output has a character that's unsafe to print" with scenarios {
+  var unsafe = ""
+  for code in 0..=0x10ffff {
+    if Char.of(u32(code)) is some(char) and char.is_unsafe_to_print() { unsafe.push_char(char) }
+  }
+
+  word = quote(unsafe)
+  script = """
+    devices a b
+    delete a {word}
+    write a {word} {word}
+    write b {word} eggs
+    report
+    sync a
+    sync b
+    """
+  with_tool(() => {
+    output = run_command("--trace", input: script).stdout
+    expect ["has no note", " = ", "unconfirmed", "from a"].all(line => output.contains(line))
+    expect output.replace("\n", "").char_list().count(char => char.is_unsafe_to_print()) == 0
+  })
+}
+
 test "a seed always gives the same run" with scenarios {
   script = "devices a b\nfaults 50\nlag 0 9\nwrite a list milk\ncompact a b\ncompact a b"
   with_tool(() => {
