@@ -58,7 +58,8 @@ This is part of the first report from examples/gap.txt.
 
 *Missing files* are those that the device knows of, from a listing or a gap in the numbers, but hasn't
 read. A report also has *unseen files*, which the device has had no hint of, and *unconfirmed edits*,
-which it hasn't read back from storage, if there are any. Storage is shown as it really is.
+which it hasn't read back from storage, if there are any. Storage is shown as it really is. Titles and
+texts are JSON strings, with escapes for control characters and marks that change the text's direction.
 
 ## How it works
 - **A sync** lists the files, reads the new ones, puts the device's edits in its next numbered change

@@ -1,6 +1,7 @@
 // These tests run the real main on a simulated machine.
 import json { quote }
 import server/scenarios { CommandResult, run_command, write_file }
+import ./report
 
 fn with_tool(scene: fn()) { scenarios.run(main, autostart: false, scene) }
 
@@ -103,7 +104,7 @@ fn expect_note_after_compaction(title: Str, text: Str) {
   output = run_command("", input: script).stdout
   for device in ["a", "b"] {
     expect output.contains(
-      "\n{device}: 1 note\n  {quote(title)} = {quote(text)}\n  missing files: none\n"
+      "\n{device}: 1 note\n  {report.quote(title)} = {report.quote(text)}\n  missing files: none\n"
     )
   }
 

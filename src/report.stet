@@ -1,6 +1,5 @@
-// Describes the devices and the storage, as lines of text. Titles and texts are quoted as in JSON,
-// so that every character of them can be seen.
-import json { quote }
+// Describes the devices and the storage, as lines of text.
+import json
 import ./counts { Counts }
 import ./device { Device }
 import ./files
@@ -42,6 +41,20 @@ fn of_device(device: Device, stored: Counts) -> List<Text> {
   unseen = device.unseen(stored)
   if not unseen.is_empty() { lines.push("  unseen files: {of_files(unseen)}") }
   lines
+}
+
+// A JSON string, which also escapes whatever could steer a terminal or change the text's direction.
+pub fn quote(text: Str) -> Text {
+  var quoted = ""
+  for char in json.quote(text).chars {
+    if char.is_unsafe_to_print() {
+      for unit in "{char}".to_utf16() { quoted.add("\\u{unit.hex(4)}") }
+    } else {
+      quoted.push_char(char)
+    }
+  }
+
+  quoted
 }
 
 fn of_files(ids: [FileId]) -> Text {

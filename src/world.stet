@@ -1,7 +1,6 @@
 // Runs a script's commands on some devices that share one network.
 part proofs/rules, proofs/runs, proofs/tracing
 
-import json
 import ./device {
   Device, Goal, a_reply_loses_no_edit, agreement_lasts, an_edit_is_answered_for,
   an_edit_waits_or_is_confirmed, stays_in_agreement,
@@ -95,7 +94,7 @@ fn World.write(edit self, name: Str, title: Str, text: Str) {
 
 fn World.delete(edit self, name: Str, title: Str) {
   if not @devices[name].delete(title) {
-    @output.push("{name} has no note {json.quote(title)}, so it deleted nothing")
+    @output.push("{name} has no note {report.quote(title)}, so it deleted nothing")
     return
   }
 
