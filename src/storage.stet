@@ -82,5 +82,7 @@ pub fn Storage.hide(edit self, path: Str) { @hidden.add(path.trim_suffix("/")) }
 pub fn Storage.unhide(edit self) { @hidden.clear() }
 
 fn Storage.is_hidden(self, path: Str) -> Bool {
-  @hidden.any(hidden => path == hidden or path.starts_with("{hidden}/"))
+  if @hidden.has(path) { return true }
+  (folder, name) = path.cut_last('/')
+  name is not none and @is_hidden(folder)
 }
