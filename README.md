@@ -51,10 +51,10 @@ This is part of the first report from examples/gap.txt.
       "idea" = "a boat"
       "list" = "milk"
       missing files: changes/phone/2
-    storage: 3 files, 227 bytes (peak 300 bytes)
-      changes/phone/2/try-1: 73 bytes
-      changes/phone/3/try-1: 75 bytes
-      snapshots/laptop/1/phone=1: 79 bytes
+    storage: 3 files, 251 bytes (peak 332 bytes)
+      changes/phone/2/try-1: 81 bytes
+      changes/phone/3/try-1: 83 bytes
+      snapshots/laptop/1/phone=1: 87 bytes
 
 *Missing files* are those that the device knows of, from a listing or a gap in the numbers, but hasn't
 read. A report also has *unseen files*, which the device has had no hint of, and *unconfirmed edits*,
@@ -80,8 +80,7 @@ src/storage.stet, src/network.stet and src/world.stet.
 ## What's proved
 ### For every run
 These hold after each request, for any script, number of devices, faults, lags and crashes that the
-simulation allows. They're proved of the code that runs, and src/proofs/rules.stet states them. They
-have one condition, which is only tested: **a file that was cut short never decodes.**
+simulation allows. They're proved of the code that runs, and src/proofs/rules.stet states them.
 
 - From the moment that a device asks to delete a file, storage always has another file, a snapshot of
   all its changes, that has been read back whole. So compactions can't undo each other.
@@ -99,7 +98,7 @@ The proofs keep a record that the program doesn't: each edit (src/edits.stet), e
 (src/ledger.stet) and each request. src/proofs/runs.stet and src/proofs/tracing.stet show that every
 step keeps the devices and storage in agreement with it.
 
-### For every call, with no condition
+### For every call
 - A device only asks to delete a file that a verified snapshot supersedes. Verifying is a check that's
   made on each compaction: what storage returned has to hold exactly the device's history.
 - No two snapshots supersede each other, and nor does a ring of them.
@@ -113,6 +112,7 @@ step keeps the devices and storage in agreement with it.
 - The list of notes that a report is made from has each text that the device holds, under its own
   title, and nothing else.
 - Different files have different paths. Notes that are written to a file read back exactly the same.
+- A file that was cut short never decodes.
 
 ### Where the proofs stop
 They say nothing of a run that panics, and don't say that a job ever gets anywhere. Their storage is
@@ -124,7 +124,7 @@ them already: a device's name has to fit in a path, and mustn't be taken.
 things that a device has just done: decoding a reply, and making an edit.
 
 ## What's only tested
-- That a file which is cut short or otherwise damaged is refused.
+- That a file whose bytes were altered is refused.
 - That syncing makes progress: paths read back as names, edits get sent, listed files get read, and
   so all devices end up with the same notes. Also that a compaction clears out what it can.
 - Reading scripts, printing reports, the order of notes in them, missing files and storage use.

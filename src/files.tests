@@ -39,12 +39,13 @@ test "a file under another name is refused" {
   expect decode(named("changes/phone/2/try-1"), sample()) is none
 }
 
-// This is `refuses_cuts`. A checksum can match by chance, so the format has to notice by itself.
+// A checksum can match by chance, so the format has to notice by itself.
 test "any file that's cut short is refused, even if its checksum matches" (notes: Notes) {
   name = named("snapshots/phone/1/phone=1")
-  body = encode(name, notes).split_off(checksum_size)
+  whole = encode(name, notes)
+  body = whole[body_at..]
   for size in 0..=body.size {
-    file = concat([crc.crc32c(0, body[..size]).be_bytes(), body[..size]])
+    file = concat([whole[..checksum_at], crc.crc32c(0, body[..size]).be_bytes(), body[..size]])
     expect decode(name, file) == if size == body.size { some(notes) } else { none }
   }
 }

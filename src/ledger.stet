@@ -66,14 +66,14 @@ pub spec fn Ledger.vouches_for_file(self, name: Name, contents: [u8]) -> Bool {
 
 // What's read from the start of a good file is all of it, and so is good too.
 pub proof fn reading_a_file(ledger: Ledger, name: Name, whole: List<u8>, contents: List<u8>) {
-  require files.refuses_cuts(), ledger.vouches_for_file(name, whole), contents.is_prefix_of(whole)
+  require ledger.vouches_for_file(name, whole), contents.is_prefix_of(whole)
 
   claim if files.decode(name, contents) is some(notes) {
     contents == whole and ledger.vouches_for(name, notes)
   }
 
   if files.decode(name, contents) is some(found) {
-    prove contents == whole
+    files.refuses_cuts(name, whole, contents)
     prove every notes: Notes {
       if found == notes and ledger.vouches_for(name, notes) { ledger.vouches_for(name, found) }
     } by {

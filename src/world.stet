@@ -30,8 +30,8 @@ pub type World {
 }
   claim every name, device in @devices { device.name == name }
   // proofs/rules.stet draws the rules in NOTES.md from these two.
-  claim if files.refuses_cuts() { @record.explains(@devices, @network) }
-  claim if files.refuses_cuts() { are_traced(@edits, @record.ledger, @devices) }
+  claim @record.explains(@devices, @network)
+  claim are_traced(@edits, @record.ledger, @devices)
 
 pub fn World.new(seed: Int, is_tracing: Bool = false) -> World {
   World { network: Network.new(seed), is_tracing }
@@ -87,9 +87,7 @@ fn World.write(edit self, name: Str, title: Str, text: Str) {
   spec made = (old @devices)[name].next_edit(title, text)
   @edits = proof_only(@edits + [made])
   proof a_local_change_is_explained(@record, @network.sent, (old @devices)[name], @devices[name])
-  proof if files.refuses_cuts() {
-    an_edit_is_traced(@record.ledger, old @edits, made, old @devices, @devices)
-  }
+  proof an_edit_is_traced(@record.ledger, old @edits, made, old @devices, @devices)
 }
 
 fn World.delete(edit self, name: Str, title: Str) {
@@ -101,9 +99,7 @@ fn World.delete(edit self, name: Str, title: Str) {
   spec made = (old @devices)[name].next_edit(title, none)
   @edits = proof_only(@edits + [made])
   proof a_local_change_is_explained(@record, @network.sent, (old @devices)[name], @devices[name])
-  proof if files.refuses_cuts() {
-    an_edit_is_traced(@record.ledger, old @edits, made, old @devices, @devices)
-  }
+  proof an_edit_is_traced(@record.ledger, old @edits, made, old @devices, @devices)
 }
 
 fn World.crash(edit self, name: Str) {
@@ -146,10 +142,8 @@ fn World.step(edit self, name: Str) {
   }
 
   @record = proof_only(step.added_to(@record))
-  proof if files.refuses_cuts() {
-    a_step_is_explained(was.record, step, was.devices, @devices)
-    a_step_is_traced(was.record, @edits, step, was.devices, @devices)
-  }
+  proof a_step_is_explained(was.record, step, was.devices, @devices)
+  proof a_step_is_traced(was.record, @edits, step, was.devices, @devices)
 
   if @is_tracing {
     @output.push("{@network.now}: {name} {report.of_exchange(request, exchange)}")

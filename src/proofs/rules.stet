@@ -1,4 +1,4 @@
-// The rules in NOTES.md, for every world that a run can reach. Each rests on `files.refuses_cuts`.
+// The rules in NOTES.md, for every world that a run can reach.
 part of world
 
 spec fn World.stores(self, file: StoredFile) -> Bool {
@@ -15,7 +15,7 @@ spec fn World.finds_in(self, file: StoredFile, id: FileId) -> Bool {
 // Rules 1 and 2. From the moment that a device asks to delete a file, storage always has another
 // that's a snapshot of all its changes, and that has been read back whole.
 pub proof fn a_deleted_file_stays_covered(world: World, path: Text, deleted: Name) {
-  require files.refuses_cuts(), world.network.sent.has(:delete(path)), is_path_of(path, deleted)
+  require world.network.sent.has(:delete(path)), is_path_of(path, deleted)
 
   claim any file in world.record.downloads {
     world.stores(file)
@@ -37,7 +37,7 @@ pub proof fn a_deleted_file_stays_covered(world: World, path: Text, deleted: Nam
 // Rule 3. Whatever was listed, a device has each version in the change files that it has read, or
 // a later one. And all that it has, deletions included, is an edit that the script made.
 pub proof fn only_an_edit_removes_a_text(world: World, name: Text, title: Text, version: Version) {
-  require files.refuses_cuts(), world.devices.has(name)
+  require world.devices.has(name)
 
   spec device = world.devices[name]
   claim are_genuine(device.notes, world.edits)
@@ -56,7 +56,7 @@ pub proof fn only_an_edit_removes_a_text(world: World, name: Text, title: Text, 
 // Rule 4. Any snapshot in storage that decodes has exactly those versions of its change files that
 // no other version in them replaces.
 pub proof fn a_snapshot_is_exact(world: World, file: StoredFile, title: Text, version: Version) {
-  require files.refuses_cuts(), world.stores(file)
+  require world.stores(file)
 
   spec ledger = world.record.ledger
   claim if file.name is :snapshot(snapshot)
@@ -77,7 +77,7 @@ pub proof fn a_snapshot_is_exact(world: World, file: StoredFile, title: Text, ve
 // Rule 5. Each edit, or a later one that replaces it, is waiting on its device to be sent, or can
 // be read from storage.
 pub proof fn no_edit_is_lost(world: World, index: Size) {
-  require files.refuses_cuts(), index < world.edits.size
+  require index < world.edits.size
 
   spec made = world.edits[index]
   claim (world.devices.get(made.version.author) is some(device) and device.has_yet_to_send(made))
@@ -114,7 +114,7 @@ pub proof fn no_edit_is_lost(world: World, index: Size) {
 
 // Rule 5. A device's next edit replaces an earlier one of the same note just if it has seen that.
 pub proof fn only_what_was_seen_is_replaced(world: World, name: Text, index: Size, text: Text?) {
-  require files.refuses_cuts(), world.devices.has(name), index < world.edits.size
+  require world.devices.has(name), index < world.edits.size
 
   spec earlier = world.edits[index]
   spec device = world.devices[name]
@@ -127,7 +127,7 @@ pub proof fn only_what_was_seen_is_replaced(world: World, name: Text, index: Siz
 // Rule 6. Once every device has sent its edits, one that has read their files has exactly the
 // versions that no edit replaces. That syncing gets there is only tested.
 pub proof fn synced_devices_agree(world: World, name: Text, title: Text, version: Version) {
-  require files.refuses_cuts(), world.devices.has(name)
+  require world.devices.has(name)
   require every author, device in world.devices {
     device.has_sent_all() and every id: FileId {
       if id.author == author and device.has_read(id) { world.devices[name].has_read(id) }
@@ -155,7 +155,7 @@ pub proof fn synced_devices_agree(world: World, name: Text, title: Text, version
 
 // A file in storage that decodes holds what its name says, and only edits that the script made.
 pub proof fn a_stored_file_is_good(world: World, file: StoredFile) {
-  require files.refuses_cuts(), world.stores(file)
+  require world.stores(file)
 
   claim if files.decode(file.name, file.contents) is some(notes) {
     world.record.ledger.vouches_for(file.name, notes) and are_genuine(notes, world.edits)
@@ -177,7 +177,7 @@ pub proof fn a_stored_file_is_good(world: World, file: StoredFile) {
 
 // Whatever any device has read, or confirmed that it sent, can still be read from storage.
 pub proof fn what_was_read_stays_stored(world: World, name: Text, id: FileId) {
-  require files.refuses_cuts(), world.devices.get(name) is some(device) and device.has_read(id)
+  require world.devices.get(name) is some(device) and device.has_read(id)
 
   claim any file in world.record.downloads { world.stores(file) and world.finds_in(file, id) }
 
@@ -214,7 +214,7 @@ proof fn superseding_is_an_order(first: Name, second: Name, third: Name) {
 }
 
 proof fn the_last_heir_is_stored(world: World, file: StoredFile) {
-  require files.refuses_cuts(), any held in world.record.downloads { identical(held, file) }
+  require any held in world.record.downloads { identical(held, file) }
 
   claim world.stores(last_heir(world.record.downloads, file))
   claim every id: FileId {

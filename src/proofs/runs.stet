@@ -152,8 +152,7 @@ spec data Step {
 }
 
 spec fn Step.starts_from(self, record: Record) -> Bool {
-  files.refuses_cuts()
-    and record.explains_device(@before, @was.sent)
+  record.explains_device(@before, @was.sent)
     and record.explains_requests(@was.sent)
     and @before.asks(@request)
     and @now.follows(@was, @request, @reply)
