@@ -79,6 +79,7 @@ pub fn Device.write(edit self, title: Str, text: Str) {
 pub fn Device.delete(edit self, title: Str) -> Bool {
   // The note has no text left, and no other note changes.
   claim is_edit(old @notes, @notes, title, none)
+  claim result == (old @notes).shows(title)
   claim if result {
     @has_made(old self, (old self).next_edit(title, none))
   } else {

@@ -249,6 +249,10 @@ pub spec fn Notes.has_text(self, title: Text, text: Text) -> Bool {
   @by_title.get(title) is some(note) and any held in note.versions { held.text == text }
 }
 
+pub spec fn Notes.shows(self, title: Text) -> Bool {
+  @by_title.get(title) is some(note) and any held in note.versions { held.text is not none }
+}
+
 // A note has no wordings if it's deleted or unknown, and several if it has a conflict. Devices that
 // happened to write the same text have no conflict.
 pub fn Notes.wordings(self, title: Str) -> List<Wording> {

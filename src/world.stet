@@ -42,8 +42,11 @@ pub fn World.run(edit self, command: Command) -> List<Text> {
   // The edits that the rules speak of are just the script's, so no sync or listing makes one.
   claim match command {
     :write(name, title, text) => adds_edit(old @edits, @edits, name, title, text)
-    :delete(name, title) =>
-      identical(@edits, old @edits) or adds_edit(old @edits, @edits, name, title, none)
+    :delete(name, title) => if (old @devices)[name].notes.shows(title) {
+      adds_edit(old @edits, @edits, name, title, none)
+    } else {
+      identical(@edits, old @edits)
+    }
     else => identical(@edits, old @edits)
   }
 
@@ -91,6 +94,12 @@ fn World.write(edit self, name: Str, title: Str, text: Str) {
 }
 
 fn World.delete(edit self, name: Str, title: Str) {
+  claim if (old @devices)[name].notes.shows(title) {
+    adds_edit(old @edits, @edits, name, title, none)
+  } else {
+    identical(@edits, old @edits)
+  }
+
   if not @devices[name].delete(title) {
     @output.push("{name} has no note {report.quote(title)}, so it deleted nothing")
     return
