@@ -131,6 +131,7 @@ things that a device has just done: decoding a reply, and making an edit.
 - That the simulation has the faults and lags that a script asks for.
 
 src/world.tests makes random runs of three devices, with any titles and texts. After every request, it
-compares the devices and storage with src/model.tests, which shares no code with the program.
+compares the devices and storage with src/model.tests, which shares no code with the program. That
+includes each device's missing files.
 src/device.tests tries every order of two compactions' requests, from their snapshots' puts onward,
 and test/large.sh runs 100,000 edits.
