@@ -74,8 +74,6 @@ pub proof fn deleting_loses_nothing(
       stands_for_is_transitive(deleted, holder, file)
       stands_for_is_transitive(keeper, deleted, file)
       prove left.has(keeper) and stands_for(keeper, file)
-    } else {
-      prove left.has(holder)
     }
   }
 }

@@ -29,6 +29,8 @@ pub proof fn a_deleted_file_stays_covered(world: World, path: Text, deleted: Nam
   if world.record.downloads.first_where(file => supersedes(file.name, deleted)) is some(verified) {
     spec heir = last_heir(world.record.downloads, verified)
     the_last_heir_is_stored(world, verified)
+
+    // The heir supersedes all that the verified snapshot did.
     superseding_is_an_order(heir.name, verified.name, deleted)
     prove supersedes(heir.name, deleted)
   }

@@ -249,7 +249,6 @@ proof fn a_step_explains_its_device(record: Record, step: Step) {
   }
 
   prove knows_its_names(step.after, step.now.sent)
-  prove is_backed(step.after, step.added_to(record).downloads)
 }
 
 proof fn a_step_explains_its_request(record: Record, step: Step) {
@@ -261,9 +260,7 @@ proof fn a_step_explains_its_request(record: Record, step: Step) {
   a_download_is_right(record, step)
   a_step_puts_the_right_file(record, step)
   a_step_deletes_justly(record, step)
-  a_step_explains_its_device(record, step)
   vouching_lasts(record.ledger, next.ledger)
-  prove were_whole(record.downloads, step.was.sent)
 }
 
 proof fn a_step_spares_a_download(record: Record, step: Step, file: StoredFile) {
@@ -312,7 +309,6 @@ proof fn a_step_is_explained(
     a_step_spares_another_device(record, step, other)
   }
 
-  prove were_whole(record.downloads, step.was.sent)
   prove every file in record.downloads { step.now.keeps(file.path) } by {
     a_step_spares_a_download(record, step, file)
   }

@@ -180,7 +180,6 @@ pub proof fn stays_in_agreement(before: Device, reply: Reply, after: Device, led
 
   spec next = after.entered_in(ledger)
   prove after.history.agrees_with(ledger)
-  prove after.history.covers.of(after.name) >= before.history.covers.of(after.name)
   vouching_lasts(ledger, next)
 }
 
