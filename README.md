@@ -13,6 +13,12 @@ storage that's used.
 With no file, it reads standard input. It exits with 1 for a mistake in the script, and with 2 for a
 wrong option or a file that can't be read. In both cases nothing runs.
 
+## Limits for an app that uses these rules
+- **The app has to give a new name to a device that's reinstalled or restored from a backup.
+  Otherwise edits can be lost without warning.** The program doesn't name installs by itself.
+- **Only the devices may write to their storage.** A file name of the right form is believed, and a
+  forged one with a huge number would stop every device that lists it.
+
 ## Scripts
 Each line has a command, and `#` starts a comment. Quote a word that has spaces as a JSON string, as
 in `write phone "to do" "milk\neggs"`. Time is counted in ticks, and each request takes one.
