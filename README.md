@@ -42,6 +42,10 @@ in `write phone "to do" "milk\neggs"`. Time is counted in ticks, and each reques
 | `wait TICKS` | Lets time pass. Ticks go up to 1,000,000,000 here and elsewhere |
 | `report` | Prints a report. There's always one at the end |
 
+A `hide` path's first part has to be `changes` or `snapshots`. Its second, if it has one, has to be a
+device that the script has added by then. It may end with one `/`. The rest isn't checked, since the
+file may come later.
+
 | Fault | What happens to the request |
 |-|-|
 | `drop` | It fails, and never arrives |

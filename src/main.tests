@@ -174,6 +174,24 @@ test "nothing runs if the script has a mistake or can't be read" with scenarios 
   })
 }
 
+test "nothing runs if a hide is misspelled" with scenarios {
+  (lines, message) = each(
+    (
+      "sync phone\nreport\nhide changes/phnoe/1",
+      "line 5: unknown device \"phnoe\"; add it with `devices` first",
+    ),
+    (
+      "compact phone\nhide snapshtos/phone",
+      `line 4: unknown folder "snapshtos"; use changes or snapshots`,
+    ),
+  )
+  script = "devices phone tablet\nwrite phone list milk\n{lines}\nsync tablet\n"
+  with_tool(() => {
+    expect run_command("", input: script)
+      == CommandResult { exit_code: 1, stderr: "notesync: {message}\n" }
+  })
+}
+
 const race: [u8] = embed "../examples/race.txt"
 const gap: [u8] = embed "../examples/gap.txt"
 const storm: [u8] = embed "../examples/storm.txt"

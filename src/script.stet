@@ -91,7 +91,7 @@ fn Parser.command(edit self, verb: Verb, words: [Text]) -> Command? {
     (:faults, [rate]) => :faults(percent(rate))
     (:lag, [exactly]) => :lag(lag(exactly, exactly))
     (:lag, [least, most]) => :lag(lag(least, most))
-    (:hide, [path]) => :hide(path)
+    (:hide, [path]) => :hide(@path_to_hide(path))
     (:unhide, []) => :unhide
     (:calm, []) => :calm
     (:wait, [count]) => :wait(ticks(count))
@@ -122,6 +122,17 @@ fn Parser.device(self, name: Str) -> Text {
 }
 
 fn Parser.each_device(self, names: [Text]) -> List<Text> { names.map(name => @device(name)) }
+
+// What follows the device isn't checked, since the file may come later.
+fn Parser.path_to_hide(self, path: Str) -> Text {
+  (folder, rest) = path.trim_suffix("/").cut('/')
+  if folder is not "changes" | "snapshots" {
+    fail Problem { message: "unknown folder {json.quote(folder)}; use changes or snapshots" }
+  }
+
+  if rest is some(inside) { _ = @device(inside.cut('/').0) }
+  path
+}
 
 fn mishap(word: Str, rest: [Text]) -> Mishap? {
   fault = try Fault.all.first_where(fault => fault.word == word)

@@ -56,6 +56,26 @@ test "a mistake is explained, with its line" {
   expect message(`write a list "\q"`) == "a quoted text isn't a JSON string"
 }
 
+test "a hide may name a folder, a device in it, and anything below that" {
+  folder = each("changes", "snapshots")
+  rest = each("", "/", "/a", "/b/", "/a/1", "/a/1/", "/b/7/try-2", "/a/no/such/file", "/a//")
+  expect command("hide {folder}{rest}") == :hide("{folder}{rest}")
+}
+
+test "a hide of any other folder is refused" {
+  folder = each("chnages", "snapshot", "changes2", "Changes", "a", "")
+  rest = each("", "/", "/a", "/changes", "/c/1")
+  expect message("hide \"{folder}{rest}\"")
+    == "unknown folder \"{folder}\"; use changes or snapshots"
+}
+
+test "a hide of a device that hasn't been added yet is refused" {
+  folder = each("changes", "snapshots")
+  (rest, device) = each(("c", "c"), ("c/", "c"), ("ab/1", "ab"), ("A", "A"), ("/", ""), ("/a", ""))
+  expect message("hide {folder}/{rest}\ndevices c")
+    == "unknown device \"{device}\"; add it with `devices` first"
+}
+
 test "half a surrogate pair is refused, and a whole one is read" {
   half = each(`\ud83d`, `\ude00`, `\ude00\ud83d`)
   expect message("write a \"{half}\" milk") == "a quoted text has half a surrogate pair"
