@@ -74,6 +74,9 @@ texts are JSON strings, with escapes for control characters and marks that chang
 ## How it works
 - **A sync** lists the files, reads the new ones, puts the device's edits in its next numbered change
   file, and reads that back. A deletion is an edit like any other.
+- **A sync tries again** if a listed file was gone or damaged, and after the other files it still
+  lacks another device's change that this one covers. It reads from three listings at most, not counting
+  any that fail. Then it sends its own edits, and whatever it still lacks is reported as missing.
 - **No name is used twice.** A second try gets a new one, so a late or torn upload can't overwrite a
   good file, and a late delete can't hit a newer one.
 - **A compaction** syncs, and puts a snapshot of each device's change files up to the first gap. Its

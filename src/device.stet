@@ -1,8 +1,9 @@
 // The rules that each device follows. A device does no input or output itself: `request` says what
 // it wants to ask of storage next, and `receive` gives it the reply.
 //
-// A sync lists the files, downloads those that are new, and uploads the device's own edits. A
-// compaction syncs, puts a snapshot, reads it back, lists again and deletes what it supersedes.
+// A sync lists the files and downloads those that are new, and repeats that if one that it needs
+// was gone or damaged. Then it uploads the device's own edits. A compaction syncs, puts a snapshot,
+// reads it back, lists again and deletes what it supersedes.
 part proofs/authorship, proofs/steps
 
 import ./compaction { Clearing, Verified }
@@ -19,6 +20,9 @@ import ./requests { Reply, Request }
 
 // A job gives up after this many setbacks in a row. The next one takes up what it left.
 const patience = 5
+
+// A sync reads from this many listings at most, counting its first.
+const max_listings = 3
 
 // All but `activity` is on the device's own disk, and survives a crash.
 pub type Device {
@@ -48,8 +52,8 @@ pub table Goal | noun: Str {
 pub type Job { pub readonly goal: Goal, stage: Stage, setbacks: Int }
 
 type Stage =
-  | listing
-  | downloading(Downloads)
+  | listing(pass_number: Int)
+  | downloading(Downloads, Pass)
   | putting(Name, contents: List<u8>)
   | checking_changes(ChangesName)
   | checking_snapshot(SnapshotName)
@@ -59,7 +63,10 @@ type Stage =
 // The next one is at the end.
 type Downloads = List<Name> where it.size > 0
 
-spec fn reads_changes(stage: Stage) -> Bool { stage is :downloading(_) | :checking_changes(_) }
+// A sync's way through one listing. `lost` has the files in it that were gone or arrived damaged.
+data Pass { number: Int, lost: List<Name> = [] }
+
+spec fn reads_changes(stage: Stage) -> Bool { stage is :downloading(_, _) | :checking_changes(_) }
 
 // What a reply leads to.
 type Next = advance(Stage) | setback(Stage) | carry_on(Stage) | synced | finish
@@ -133,7 +140,7 @@ pub fn Device.unsent(self) -> List<Text> {
 pub fn Device.start(edit self, goal: Goal) {
   require not @is_busy()
 
-  @activity = :busy(Job { goal, stage: :listing, setbacks: 0 })
+  @activity = :busy(Job { goal, stage: :listing(1), setbacks: 0 })
 }
 
 pub fn Device.crash(edit self) {
@@ -154,8 +161,8 @@ pub fn Device.request(self) -> Request? {
 
   :busy(job) = @activity else return none
   match job.stage {
-    :listing | :listing_again(_) => :list
-    :downloading(queue) => :get(queue[queue.size - 1].path())
+    :listing(_) | :listing_again(_) => :list
+    :downloading(queue, _) => :get(queue[queue.size - 1].path())
     :putting(name, contents) => :put(name.path(), contents)
     :checking_changes(file) => :get(Name.changes(file).path())
     :checking_snapshot(file) => :get(Name.snapshot(file).path())
@@ -208,17 +215,15 @@ fn Device.after(edit self, take stage: Stage, reply: Reply) -> Next {
   // A put isn't repeated, or believed. Whatever its reply, the file is read back.
   if reply is :failed and stage is not :putting(_, _) { return :setback(stage) }
   match take stage {
-    :listing => {
+    :listing(number) => {
       listed = @read_listing(reply)
-      @download(@plan_downloads(listed))
+      @download(@plan_downloads(listed), Pass { number })
     }
-    :downloading(queue) => {
-      var rest: List<Name> = queue
+    :downloading(queue, so_far) => {
+      var rest: List<Name> = queue, pass = so_far
       name = rest.pop() else panic("the queue isn't empty")
-
-      // A file that's gone or damaged is passed over, and its changes stay missing for now.
-      _ = @read(name, reply)
-      @download(rest)
+      if not @read(name, reply) { pass.lost.push(name) }
+      @download(rest, pass)
     }
     :putting(name, _) => match name {
       :changes(file) => :carry_on(:checking_changes(file))
@@ -255,9 +260,15 @@ fn Device.plan_downloads(self, listed: [Name]) -> List<Name> {
   })
 }
 
-fn Device.download(edit self, take queue: List<Name>) -> Next {
+fn Device.download(edit self, take queue: List<Name>, take pass: Pass) -> Next {
   while queue.last() is some(name) and not @history.lacks(name) { _ = queue.pop() }
-  if queue.is_empty() { @upload() } else { :advance(:downloading(queue)) }
+  if not queue.is_empty() { return :advance(:downloading(queue, pass)) }
+  if @should_try_again(pass) { :advance(:listing(pass.number + 1)) } else { @upload() }
+}
+
+// This is asked at the end of a pass, since a later file may have all that a lost one covered.
+fn Device.should_try_again(self, pass: Pass) -> Bool {
+  pass.number < max_listings and pass.lost.any(name => @history.lacks_from_others(name, @name))
 }
 
 // Takes in a file, and returns whether the reply held a whole one.

@@ -15,6 +15,17 @@ fn Device.run(edit self, goal: Goal, edit network: Network) {
   @finish(edit network)
 }
 
+// Finishes the job, and returns what kinds of request that took.
+fn Device.remaining_operations(edit self, edit network: Network) -> List<Operation> {
+  var operations = List<Operation>()
+  while @request() is some(request) {
+    operations.push(request.operation())
+    @step(edit network)
+  }
+
+  operations
+}
+
 fn Device.texts(self) -> List<Text> {
   @notes.shown().flat_map(((title, wordings)) => wordings.map(wording => "{title}={wording.text}"))
 }
@@ -125,6 +136,69 @@ test "a sync gives up on storage that keeps failing, and the next one carries on
   expect phone.activity is :gave_up(:sync) and phone.unsent() == ["a"]
   phone.run(:sync, edit network)
   expect phone.activity is :idle and network.newcomer_texts() == ["a=1"]
+}
+
+test "a second listing's new files are read too, and nothing is read twice" {
+  var network = Network.new(1), laptop = Device.new("laptop")
+  var phone = phone_with(["a", "b"], edit network)
+  network.fail_next("laptop", :get, :tear)
+  laptop.start(:sync)
+  laptop.step(edit network)
+  phone.write("c", "1")
+  phone.run(:sync, edit network)
+  expect laptop.remaining_operations(edit network) == [:get, :get, :list, :get, :get]
+  expect laptop.texts() == ["a=1", "b=1", "c=1"]
+}
+
+test "a lost file that the second listing leaves out stays missing" {
+  var network = Network.new(1), laptop = Device.new("laptop")
+  _ = phone_with(["a"], edit network)
+  network.fail_next("laptop", :get, :tear)
+  laptop.start(:sync)
+  laptop.step(edit network)
+  network.hide("changes")
+  expect laptop.remaining_operations(edit network) == [:get, :list]
+  expect laptop.missing() == [FileId { author: "phone", number: 1 }]
+}
+
+test "a sync doesn't list again for its own damaged upload" {
+  var network = Network.new(1), phone = Device.new("phone")
+  phone.write("a", "1")
+  network.fail_next("phone", :put, :tear)
+  phone.start(:sync)
+  for _ in 0..2 { phone.step(edit network) }
+  phone.crash()
+  phone.start(:sync)
+  expect phone.remaining_operations(edit network) == [:list, :get, :put, :get]
+}
+
+test "a sync doesn't list again for another's snapshot, if only its own edits in it are unread" {
+  var network = Network.new(1), laptop = Device.new("laptop")
+  var phone = phone_with(["a"], edit network)
+
+  // The laptop reads the phone's file and puts its own, but doesn't read that back.
+  laptop.write("b", "1")
+  laptop.start(:sync)
+  for _ in 0..3 { laptop.step(edit network) }
+  laptop.crash()
+  phone.run(:compact, edit network)
+  expect network.paths() == ["snapshots/phone/1/laptop=1,phone=1"]
+  network.fail_next("laptop", :get, :tear)
+  laptop.start(:sync)
+  expect laptop.remaining_operations(edit network) == [:list, :get, :put, :get]
+}
+
+test "a sync gives up if its second listing keeps failing" {
+  var network = Network.new(1), laptop = Device.new("laptop")
+  _ = phone_with(["a"], edit network)
+  network.fail_next("laptop", :get, :drop)
+  network.fail_next("laptop", :get, :tear)
+  laptop.start(:sync)
+  laptop.step(edit network)
+  failures = each(4, 5)
+  for _ in 0..failures { network.fail_next("laptop", :list, :drop) }
+  laptop.finish(edit network)
+  expect if failures == 5 { laptop.activity is :gave_up(:sync) } else { laptop.texts() == ["a=1"] }
 }
 
 test "compaction leaves one snapshot, with the same notes" {

@@ -38,6 +38,15 @@ pub fn History.lacks(self, name: Name) -> Bool {
   }
 }
 
+// Whether this file covers an unread change file by some other device than this one.
+pub fn History.lacks_from_others(self, name: Name, device: Str) -> Bool {
+  match name {
+    :changes(file) => file.author != device and @lacks(name)
+    :snapshot(file) =>
+      file.covers.by_device.any((author, count) => author != device and count > @covers.of(author))
+  }
+}
+
 // Both have read the same, though they may have heard of different files.
 pub spec fn History.is_like(self, other: History) -> Bool {
   identical(@covers, other.covers)

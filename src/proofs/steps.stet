@@ -15,10 +15,10 @@ pub spec fn Device.awaited(self) -> Name? { awaited_in(try @stage()) }
 
 spec fn awaited_in(stage: Stage) -> Name? {
   match stage {
-    :downloading(queue) => queue[queue.size - 1]
+    :downloading(queue, _) => queue[queue.size - 1]
     :checking_changes(file) => Name.changes(file)
     :checking_snapshot(file) => Name.snapshot(file)
-    :listing | :putting(_, _) | :listing_again(_) | :clearing(_) => none
+    :listing(_) | :putting(_, _) | :listing_again(_) | :clearing(_) => none
   }
 }
 
@@ -196,5 +196,5 @@ pub proof fn agreement_lasts(device: Device, earlier: Ledger, later: Ledger) {
 // It has made no request: at most it has edited a note, or begun or lost a job.
 pub spec fn Device.stands_as(self, before: Device) -> Bool {
   identical(self, Device { ..before, notes: @notes, drafts: @drafts, activity: @activity })
-    and (identical(@stage(), before.stage()) or @stage() is none | some(:listing))
+    and (identical(@stage(), before.stage()) or @stage() is none | some(:listing(_)))
 }
