@@ -145,6 +145,6 @@ things that a device has just done: decoding a reply, and making an edit.
 
 src/world.tests makes random runs of three devices, with any titles and texts. After every request, it
 compares the devices and storage with src/model.tests, which shares no code with the program. That
-includes each device's missing files.
+includes each device's missing files, and just when a sync lists again.
 src/device.tests tries every order of two compactions' requests, from their snapshots' puts onward,
 and test/large.sh runs 100,000 edits.

@@ -14,6 +14,10 @@ fn Known.learn(edit self, other: Known) {
   @replaced.add_all(other.replaced)
 }
 
+// How many listings a sync has had, what the latest one's files cover, and what those of them that
+// were gone or damaged cover.
+data Sync { listings: Int = 0, listed: List<ChangeFile> = [], lost: List<ChangeFile> = [] }
+
 pub type Model {
   edits: List<Edit> = [],
   devices: Map<Text, Known> = Map(),
@@ -21,6 +25,7 @@ pub type Model {
   files: Map<ChangeFile, Known> = Map(),
   hinted: Map<Text, Set<ChangeFile>> = Map(),  // by the listings that each device has had
   downloaded: Map<Text, Set<ChangeFile>> = Map(),
+  syncs: Map<Text, Sync> = Map(),  // those that haven't finished reading
 }
 
 pub fn Model.new() -> Model { Model {} }
@@ -55,6 +60,32 @@ pub fn Model.download(edit self, device: Str, files: [ChangeFile]) {
 
 pub fn Model.list(edit self, device: Str, files: [ChangeFile]) {
   @hinted.get_or_insert(device, Set()).add_all(with_earlier(files))
+  if edit @syncs.get(device) is some(sync) {
+    sync = Sync { listings: sync.listings + 1, listed: files }
+  }
+}
+
+pub fn Model.start_reading(edit self, device: Str) { @syncs[device] = Sync {} }
+
+pub fn Model.stop_reading(edit self, device: Str) { _ = @syncs.swap_remove(device) }
+
+pub fn Model.is_reading(self, device: Str) -> Bool { @syncs.has(device) }
+
+pub fn Model.lose(edit self, device: Str, files: [ChangeFile]) {
+  if edit @syncs.get(device) is some(sync) { sync.lost.extend(files) }
+}
+
+// Whether a sync that has gone through its latest listing has to ask for another.
+pub fn Model.lists_again(self, device: Str) -> Bool {
+  @syncs[device].listings < 3 and @lacks_any(device, @syncs[device].lost)
+}
+
+pub fn Model.may_stop_reading(self, device: Str) -> Bool {
+  @syncs[device].listings == 3 or not @lacks_any(device, @syncs[device].listed)
+}
+
+fn Model.lacks_any(self, device: Str, files: [ChangeFile]) -> Bool {
+  @missed_by(device).has_any(Set.of(files))
 }
 
 // A file's number shows that its author has written all those before it.

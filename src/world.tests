@@ -73,7 +73,7 @@ fn Audit.act(edit self, action: Action) {
       @run(:delete(who.name, @titles[title]))
     }
     :work(who, goal, requests) => {
-      if not @world.devices[who.name].is_busy() { @run(:start(goal, [who.name])) }
+      if not @world.devices[who.name].is_busy() { @start(who.name, goal) }
       for _ in 0..requests {
         if @world.devices[who.name].is_busy() { @step(who.name) }
       }
@@ -88,6 +88,11 @@ fn Audit.act(edit self, action: Action) {
   }
 }
 
+fn Audit.start(edit self, device: Str, goal: Goal) {
+  @model.start_reading(device)
+  @run(:start(goal, [device]))
+}
+
 // Has a device make a request, and tells the model what it lists, downloads and will upload.
 fn Audit.step(edit self, device: Str) {
   request = @world.devices[device].request() else panic("the device is busy")
@@ -96,13 +101,38 @@ fn Audit.step(edit self, device: Str) {
     @model.list(device, paths.flat_map(path => change_files_in(named(path))))
   } else if request is :get(path) and reply == :contents(@uploads[path]) {
     @model.download(device, change_files_in(named(path)))
+  } else if request is :get(path) and reply is not :failed {
+    @model.lose(device, change_files_in(named(path)))
   }
 
   @run(:step(device, 1))
+  if @model.is_reading(device) { @check_reading(device, request, reply) }
   if @world.devices[device].request() is some(:put(path, contents)) {
     // No name is used twice.
     expect @uploads.put(path, contents) is none
     if named(path) is :changes(file) { @model.upload((copy file.author, Int(file.number))) }
+  }
+}
+
+// Checks what a sync does next, after this reply to one of its listings or downloads.
+fn Audit.check_reading(edit self, name: Str, request: Request, reply: Reply) {
+  device = @world.devices[name]
+  next = device.request()
+  if reply is :failed {
+    expect next == request or device.activity is :gave_up(_)
+  } else if next is some(:list) {
+    expect @model.lists_again(name)
+  } else if next is not some(:get(_)) {
+    expect not @model.lists_again(name)
+
+    // Rule 7: it has read its last listing's files, or had three listings.
+    expect @model.may_stop_reading(name)
+
+    // Rule 8: whatever it couldn't read, it goes on to send its edits.
+    expect device.activity is not :gave_up(_)
+    expect device.unsent().is_empty()
+      or (next is some(:put(path, _)) and named(path) is :changes(_))
+    @model.stop_reading(name)
   }
 }
 
@@ -182,7 +212,7 @@ fn Audit.check_storage(edit self, paths_before: [Text]) {
 
 fn Audit.complete(edit self, name: Str, goal: Goal) {
   while @world.devices[name].is_busy() { @step(name) }
-  @run(:start(goal, [name]))
+  @start(name, goal)
   while @world.devices[name].is_busy() { @step(name) }
   expect @world.devices[name].activity is :idle
 }
