@@ -93,7 +93,8 @@ src/storage.stet, src/network.stet and src/world.stet.
 ## What's proved
 ### For every run
 These hold after each request, for any script, number of devices, faults, lags and crashes that the
-simulation allows. They're proved of the code that runs, and src/proofs/rules.stet states them.
+simulation allows. They're proved of the code that runs, and src/proofs/rules.stet states them,
+apart from the last, which is in src/proofs/reading.stet.
 
 - From the moment that a device asks to delete a file, storage always has another file, a snapshot of
   all its changes, that has been read back whole. So compactions can't undo each other.
@@ -106,10 +107,13 @@ simulation allows. They're proved of the code that runs, and src/proofs/rules.st
   edit that replaced them.
 - Once every device has sent its edits, one that has read all their files has exactly the edits that
   nobody replaced.
+- Once a sync has finished reading, the device has read all of the other devices' changes that the
+  names in its last listing cover, unless it has had three listings, crashed or given up. That a listed
+  path reads back as its name is only tested.
 
 The proofs keep a record that the program doesn't: each edit (src/edits.stet), each change file
-(src/ledger.stet) and each request. src/proofs/runs.stet and src/proofs/tracing.stet show that every
-step keeps the devices and storage in agreement with it.
+(src/ledger.stet), each request and a sync's listings. src/proofs/runs.stet and
+src/proofs/tracing.stet show that every step keeps the devices and storage in agreement with it.
 
 ### For every call
 - A device only asks to delete a file that a verified snapshot supersedes. Verifying is a check that's

@@ -4,7 +4,7 @@
 // A sync lists the files and downloads those that are new, and repeats that if one that it needs
 // was gone or damaged. Then it uploads the device's own edits. A compaction syncs, puts a snapshot,
 // reads it back, lists again and deletes what it supersedes.
-part proofs/authorship, proofs/steps
+part proofs/authorship, proofs/reading, proofs/steps
 
 import ./compaction { Clearing, Verified }
 import ./counts { Counts, Number }
@@ -33,6 +33,7 @@ pub type Device {
   outgoing: Outgoing? = none,
   generation: Size = 0,  // the highest of any snapshot that was listed or put here
   pub readonly activity: Activity = :idle,
+  listings: ProofOnly<List<Reply>> = proof_only([]),  // those that its latest sync has had
 }
   claim @notes.is_tidy()
   // A new change file takes the first number that's free.
@@ -141,6 +142,7 @@ pub fn Device.start(edit self, goal: Goal) {
   require not @is_busy()
 
   @activity = :busy(Job { goal, stage: :listing(1), setbacks: 0 })
+  @listings = proof_only([])
 }
 
 pub fn Device.crash(edit self) {
@@ -188,6 +190,9 @@ pub fn Device.receive(edit self, reply: Reply) {
   // It takes in only what it has downloaded whole, drops no edit and uses no name twice.
   claim @follows(old self, reply)
 
+  // A sync only leaves a file in its last listing unread after three listings, or by giving up.
+  claim if (old self).reads_thoroughly() { @reads_thoroughly() }
+
   :busy(job) = replace(edit @activity, :idle) else panic("the device is busy")
   Job { goal, stage, setbacks } = take job
   @activity = match @after(stage, reply) {
@@ -199,23 +204,20 @@ pub fn Device.receive(edit self, reply: Reply) {
       :busy(Job { goal, stage: @put_snapshot(), setbacks: 0 })
     :synced | :finish => :idle
   }
-
-  // These are the slow parts of `follows`, and are quicker to prove one at a time.
-  proof {
-    prove (old self).stage() is some(was) and @has_taken_in(old self, wanted_in(was), reply)
-    prove @keeps_edits_of(old self)
-    prove @names_afresh(old self)
-  }
 }
 
 fn Device.after(edit self, take stage: Stage, reply: Reply) -> Next {
   claim (reply is :contents(_) and reads_changes(old stage)) or identical(@notes, old @notes)
   claim @notes.accounts_for(old @notes)
+  claim @has_taken_in(old self, wanted_in(old stage), reply), @keeps_edits_of(old self)
+  claim @chooses_afresh(old self, result), keeps_or_verifies(old stage, reply, result)
+  claim if (old self).is_thorough_at(old stage) { @stays_thorough(result) }
 
   // A put isn't repeated, or believed. Whatever its reply, the file is read back.
   if reply is :failed and stage is not :putting(_, _) { return :setback(stage) }
   match take stage {
     :listing(number) => {
+      @listings = proof_only(@listings + [reply])
       listed = @read_listing(reply)
       @download(@plan_downloads(listed), Pass { number })
     }
@@ -242,6 +244,10 @@ fn Device.after(edit self, take stage: Stage, reply: Reply) -> Next {
 
 // Returns the names in a listing, and remembers that those files exist.
 fn Device.read_listing(edit self, reply: Reply) -> List<Name> {
+  claim every name: Name {
+    if is_listed(name, reply) { is_among(name, result) }
+  }
+
   :listing(paths) = reply else panic("storage answers a list with a listing")
   listed = paths.filter_map(path => names.parse(path))
   for name in listed {
@@ -254,6 +260,10 @@ fn Device.read_listing(edit self, reply: Reply) -> List<Name> {
 
 // The widest snapshot is read first, since it may make the other files needless.
 fn Device.plan_downloads(self, listed: [Name]) -> List<Name> {
+  claim every name in listed {
+    @history.has_all_from_others(name, @name) or is_among(name, result)
+  }
+
   listed.filter(name => @history.lacks(name)).sorted_by(name => match name {
     :changes(file) => -file.number
     :snapshot(file) => file.covers.by_device.values().sum(count => Int(count))
@@ -261,13 +271,19 @@ fn Device.plan_downloads(self, listed: [Name]) -> List<Name> {
 }
 
 fn Device.download(edit self, take queue: List<Name>, take pass: Pass) -> Next {
+  claim @keeps_edits_of(old self), @chooses_afresh(old self, result)
+  claim if (old self).is_thorough_in(old pass, old queue) { @stays_thorough(result) }
+
   while queue.last() is some(name) and not @history.lacks(name) { _ = queue.pop() }
+  prove if @is_thorough_in(pass, old queue) { @is_thorough_in(pass, queue) }
   if not queue.is_empty() { return :advance(:downloading(queue, pass)) }
   if @should_try_again(pass) { :advance(:listing(pass.number + 1)) } else { @upload() }
 }
 
 // This is asked at the end of a pass, since a later file may have all that a lost one covered.
 fn Device.should_try_again(self, pass: Pass) -> Bool {
+  claim if @is_thorough_in(pass, []) { result or @has_read_enough() }
+
   pass.number < max_listings and pass.lost.any(name => @history.lacks_from_others(name, @name))
 }
 

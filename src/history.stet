@@ -40,10 +40,21 @@ pub fn History.lacks(self, name: Name) -> Bool {
 
 // Whether this file covers an unread change file by some other device than this one.
 pub fn History.lacks_from_others(self, name: Name, device: Str) -> Bool {
+  claim result or @has_all_from_others(name, device)
+
   match name {
     :changes(file) => file.author != device and @lacks(name)
     :snapshot(file) =>
       file.covers.by_device.any((author, count) => author != device and count > @covers.of(author))
+  }
+}
+
+// It has read each change file that this file covers, apart from those that the device wrote
+// itself.
+pub spec fn History.has_all_from_others(self, name: Name, device: Text) -> Bool {
+  opaque
+  every id: FileId {
+    if names.has_changes(name, id.author, id.number) and id.author != device { @has_read(id) }
   }
 }
 

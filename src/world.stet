@@ -29,6 +29,7 @@ pub type World {
   edits: ProofOnly<List<Edit>> = proof_only([]),  // every write and deletion so far
 }
   claim every name, device in @devices { device.name == name }
+  claim every _, device in @devices { device.reads_thoroughly() }
   // proofs/rules.stet draws the rules in NOTES.md from these two.
   claim @record.explains(@devices, @network)
   claim are_traced(@edits, @record.ledger, @devices)

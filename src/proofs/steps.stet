@@ -136,6 +136,31 @@ spec fn Device.names_afresh(self, before: Device) -> Bool {
   }
 }
 
+// These say the same of `after`, whose result has yet to become the device's stage.
+spec fn keeps_or_verifies(stage: Stage, reply: Reply, next: Next) -> Bool {
+  following = next.stage() else return true
+  snapshot = verified_in(following) else return true
+  identical(verified_in(stage), some(snapshot))
+    or (identical(stage, Stage.checking_snapshot(snapshot))
+      and reply is :contents(contents)
+      and files.decode(:snapshot(snapshot), contents) is not none)
+}
+
+spec fn Device.chooses_afresh(self, before: Device, next: Next) -> Bool {
+  (if next.stage() is some(stage) { @may_put(stage) }) and every name: Name {
+    if before.has_chosen(name) {
+      @has_chosen(name) and not (next.stage() is some(:putting(file, _)) and file == name)
+    }
+  }
+}
+
+spec fn Next.stage(self) -> Stage? {
+  match self {
+    :advance(stage) | :setback(stage) | :carry_on(stage) => stage
+    :synced | :finish => none
+  }
+}
+
 pub spec fn Device.has_read(self, id: FileId) -> Bool { @history.has_read(id) }
 
 // The ledger has what the device has read, just the change files that it has closed, and what it's
@@ -195,6 +220,11 @@ pub proof fn agreement_lasts(device: Device, earlier: Ledger, later: Ledger) {
 
 // It has made no request: at most it has edited a note, or begun or lost a job.
 pub spec fn Device.stands_as(self, before: Device) -> Bool {
-  identical(self, Device { ..before, notes: @notes, drafts: @drafts, activity: @activity })
-    and (identical(@stage(), before.stage()) or @stage() is none | some(:listing(_)))
+  identical(self, Device {
+    ..before,
+    notes: @notes,
+    drafts: @drafts,
+    activity: @activity,
+    listings: @listings,
+  }) and (identical(@stage(), before.stage()) or @stage() is none | some(:listing(_)))
 }
