@@ -121,6 +121,9 @@ src/proofs/tracing.stet show that every step keeps the devices and storage in ag
 - No two snapshots supersede each other, and nor does a ring of them.
 - A listing, a failed request or a file that's not found never changes a device's notes. Nor does
   putting a snapshot, reading it back or deleting files.
+- Unless the request fails, each listing or download brings a sync nearer the end of its reading, even
+  if the file is gone or damaged. When its reading ends, its next request puts a change file, unless it
+  has no edits to send.
 - A merge keeps each text that was held, and each that comes in, unless it has an edit whose counts
   say that it had seen it. It never makes up or alters a text, and a device never keeps one beside its
   replacement.
@@ -132,7 +135,7 @@ src/proofs/tracing.stet show that every step keeps the devices and storage in ag
 - A file that was cut short never decodes.
 
 ### Where the proofs stop
-They say nothing of a run that panics, and don't say that a job ever gets anywhere. Their storage is
+They say nothing of a run that panics, and don't say that a request ever succeeds. Their storage is
 the simulation's, which may cut a file short, but never alters its bytes or loses it. Their crash loses
 only the job under way. Two things are checked at run time, though the script's reader has refused
 them already: a device's name has to fit in a path, and mustn't be taken.
@@ -142,8 +145,9 @@ things that a device has just done: decoding a reply, and making an edit.
 
 ## What's only tested
 - That a file whose bytes were altered is refused.
-- That syncing makes progress: paths read back as names, edits get sent, listed files get read, and
+- The rest of a sync's progress: paths read back as names, uploads arrive, whole files get read, and
   so all devices end up with the same notes. Also that a compaction clears out what it can.
+- That a sync doesn't list again when it has no need to.
 - Reading scripts, printing reports, the order of notes in them, missing files and storage use.
 - That the simulation has the faults and lags that a script asks for.
 

@@ -193,6 +193,11 @@ pub fn Device.receive(edit self, reply: Reply) {
   // A sync only leaves a file in its last listing unread after three listings, or by giving up.
   claim if (old self).reads_thoroughly() { @reads_thoroughly() }
 
+  // No file that's gone or damaged keeps a sync from ending, or its edits from being sent.
+  claim if (old self).stage() is some(was) and is_reading(was) and reply is not :failed {
+    @has_moved_on(was)
+  }
+
   :busy(job) = replace(edit @activity, :idle) else panic("the device is busy")
   Job { goal, stage, setbacks } = take job
   @activity = match @after(stage, reply) {
@@ -212,6 +217,7 @@ fn Device.after(edit self, take stage: Stage, reply: Reply) -> Next {
   claim @has_taken_in(old self, wanted_in(old stage), reply), @keeps_edits_of(old self)
   claim @chooses_afresh(old self, result), keeps_or_verifies(old stage, reply, result)
   claim if (old self).is_thorough_at(old stage) { @stays_thorough(result) }
+  claim if is_reading(old stage) and reply is not :failed { @moves_on(old stage, result) }
 
   // A put isn't repeated, or believed. Whatever its reply, the file is read back.
   if reply is :failed and stage is not :putting(_, _) { return :setback(stage) }

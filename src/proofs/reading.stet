@@ -1,4 +1,4 @@
-// Why a sync doesn't stop reading too soon.
+// Why a sync neither stops reading too soon, nor goes on forever.
 part of device
 
 // Rule 7, with what has to hold on the way there. World claims this of every device.
@@ -60,4 +60,31 @@ spec fn is_listed(name: Name, reply: Reply) -> Bool {
 spec fn is_among(name: Name, others: [Name]) -> Bool {
   opaque
   any other in others { identical(other, name) }
+}
+
+// Rule 8. An answer to a sync's listing or download brings it nearer the end of its reading, or
+// ends that, and then it sends its edits.
+spec fn Device.has_moved_on(self, stage: Stage) -> Bool {
+  match @activity {
+    :crashed(_) | :gave_up(_) => false
+    :idle => @has_sent_all()
+    :busy(job) => is_further(job.stage, stage) or (job.stage is :putting(_, _) and @has_sent_all())
+  }
+}
+
+spec fn Device.moves_on(self, stage: Stage, next: Next) -> Bool {
+  (next is :advance(later) and is_further(later, stage)) or (next is :synced and @has_sent_all())
+}
+
+spec fn is_reading(stage: Stage) -> Bool { stage is :listing(_) | :downloading(_, _) }
+
+// No chain of these goes on forever, since there are three passes and each one's queue shrinks.
+spec fn is_further(later: Stage, earlier: Stage) -> Bool {
+  match (earlier, later) {
+    (:listing(number), :downloading(_, pass)) => pass.number == number
+    (:downloading(queue, pass), :downloading(rest, same)) =>
+      same.number == pass.number and rest.size < queue.size
+    (:downloading(_, pass), :listing(number)) => pass.number < number <= 3
+    else => later is :putting(:changes(_), _)
+  }
 }
