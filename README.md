@@ -121,9 +121,9 @@ src/proofs/tracing.stet show that every step keeps the devices and storage in ag
 - No two snapshots supersede each other, and nor does a ring of them.
 - A listing, a failed request or a file that's not found never changes a device's notes. Nor does
   putting a snapshot, reading it back or deleting files.
-- Unless the request fails, each listing or download brings a sync nearer the end of its reading, even
-  if the file is gone or damaged. When its reading ends, its next request puts a change file, unless it
-  has no edits to send.
+- Unless the request fails, each listing or download of a listed file brings a sync nearer the end of
+  its reading, even if the file is gone or damaged. When it gets there, its next request puts a change
+  file, unless it has no edits to send.
 - A merge keeps each text that was held, and each that comes in, unless it has an edit whose counts
   say that it had seen it. It never makes up or alters a text, and a device never keeps one beside its
   replacement.
@@ -135,10 +135,10 @@ src/proofs/tracing.stet show that every step keeps the devices and storage in ag
 - A file that was cut short never decodes.
 
 ### Where the proofs stop
-They say nothing of a run that panics, and don't say that a request ever succeeds. Their storage is
-the simulation's, which may cut a file short, but never alters its bytes or loses it. Their crash loses
-only the job under way. Two things are checked at run time, though the script's reader has refused
-them already: a device's name has to fit in a path, and mustn't be taken.
+They say nothing of a run that panics, and don't say that a request ever succeeds or that a whole job
+ends. Their storage is the simulation's, which may cut a file short, but never alters its bytes or
+loses it. Their crash loses only the job under way. Two things are checked at run time, though the
+script's reader has refused them already: a device's name has to fit in a path, and mustn't be taken.
 
 `stet prove` also lists as assumed that the proofs' record can be worked out. For that it repeats two
 things that a device has just done: decoding a reply, and making an edit.
