@@ -15,10 +15,34 @@ None.
    crashed or given up. A file counts as read once the device has all its changes.
 8. Another device's file that stays damaged or gone never keeps my sync from ending, or my edits from
    being sent.
+9. A line that I add or change is never lost, unless someone who had seen that changed it, removed
+   it, replaced the note or deleted it.
+10. A merge shows only lines that its rivals have, unaltered, and none of them twice.
+11. Devices that have the same edits show the same text, in whatever order those arrived and whatever
+    has been compacted.
 
 ## Other rules
-- If two devices edit a note without seeing each other's edit, both texts are kept, as a conflict,
-  until someone who has seen both edits the note. An edit survives a deletion that didn't see it.
+- Texts of a note that were written without seeing each other are rivals, until someone who has seen
+  them edits the note. They merge line by line, or else are all shown, as a conflict. An edit survives
+  a deletion that didn't see it.
+- Rivals show as one plain text only if all of them are identical. If just some are, they all merge,
+  and a line that two of them added is there twice.
+- Rivals that survive a deletion still merge, and the next write starts afresh.
+- Only `\n` separates lines, so a `\r` is part of its line. A merge that leaves one blank line shows
+  an empty text, which the next write takes to have no lines.
+- If a write could keep as many lines in several ways, it keeps those that both texts begin with, and
+  then those that they end with. It goes through the rest from the top, and keeps the next old and new
+  lines if they're equal. Otherwise it passes over both, or else the old one, or else the new one,
+  taking the first of those that still lets it keep as many.
+- If two devices change a line to the same words, each change counts until someone who has seen it
+  changes or removes the line.
+- Only the lines that a merge shows have a say in its order. It's built from the top: of the lines
+  that could come next, it takes the one whose adder's name sorts first, by ASCII. Of one device's
+  lines it takes the one that was added first, and of one write's the higher. A fresh start adds all
+  of its lines.
+- A text that was written before notes could merge counts as a fresh start.
+- Old texts and removed lines don't pile up. After three devices take turns at 10,000 synced writes,
+  in a note of at most 20 lines of 20 bytes, a calm compaction leaves under 5,000 bytes.
 - A crash loses the sync or compaction that was under way, and nothing else. A device is taken to save
   its own data in one piece after each edit and before each request.
 - A snapshot is "verified" once the device that wrote it has read it back from storage, whole, and
@@ -37,7 +61,6 @@ None.
 - A damaged file is deleted by the same rule as a whole one. One that a lagging listing left out, or
   that a late put brought back, stays until the next compaction.
 - A file whose name no device would write is never read or deleted.
-- Devices that write the same text without seeing each other's edit have no conflict.
 - Deleting a note that the device doesn't show prints a line, and the script goes on.
 - A deleted note's title stays in snapshots for good, without its text, so that an old file can't
   bring it back.
