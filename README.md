@@ -9,6 +9,7 @@ storage that's used.
     tmp/main examples/gap.txt             # a listing leaves a file out during a compaction
     tmp/main --trace examples/race.txt    # two compactions and a crash, request by request
     tmp/main --seed 7 examples/storm.txt  # random faults and lags, the same for the same seed
+    tmp/main --no-sizes examples/gap.txt  # the same report, with no byte counts
 
 With no file, it reads standard input. It exits with 1 for a mistake in the script, and with 2 for a
 wrong option or a file that can't be read. In both cases nothing runs.
@@ -70,6 +71,9 @@ This is part of the first report from examples/gap.txt.
 read. A report also has *unseen files*, which the device has had no hint of, and *unconfirmed edits*,
 which it hasn't read back from storage, if there are any. Storage is shown as it really is. Titles and
 texts are JSON strings, with escapes for control characters and marks that change the text's direction.
+
+With `--no-sizes`, storage is reported as `storage: 3 files`, and each file by its path, followed by
+`, damaged` if it is. A download that has contents, whole or not, is traced as `-> found`.
 
 ## How it works
 - **A sync** lists the files, reads the new ones, puts the device's edits in its next numbered change

@@ -1,4 +1,4 @@
-// notesync [--seed N] [--trace] [SCRIPT]
+// notesync [--seed N] [--trace] [--no-sizes] [SCRIPT]
 import cli
 import io
 import system
@@ -11,6 +11,7 @@ data Options {
   script: cli.File?,  // the script, which is otherwise read from standard input
   seed: Int = 1,      // chooses the random faults and lags
   trace: Bool,        // print every request and its reply
+  no_sizes: Bool,     // print no byte counts
 }
 
 Options is cli.Cli { script as "SCRIPT" }
@@ -28,7 +29,7 @@ fn main() -> u8 {
   }
 
   if commands.last() is not some(:report) { commands.push(:report) }
-  var world = World.new(options.seed, options.trace)
+  var world = World.new(options.seed, options.trace, shows_sizes: not options.no_sizes)
   for command in commands {
     for line in world.run(command) { Console.print(line) }
   }

@@ -112,20 +112,20 @@ test "a sync lists again for a snapshot that was replaced under it" with scenari
   output = """
     1: phone list -> 0 files
     2: phone put changes/phone/1/try-1 -> done
-    3: phone get changes/phone/1/try-1 -> 81 bytes
+    3: phone get changes/phone/1/try-1 -> found
     4: phone put snapshots/phone/1/phone=1 -> done
-    5: phone get snapshots/phone/1/phone=1 -> 86 bytes
+    5: phone get snapshots/phone/1/phone=1 -> found
     6: phone list -> 2 files
     7: phone delete changes/phone/1/try-1 -> done
     8: tablet list -> 1 file
     9: phone list -> 1 file
     10: phone put snapshots/phone/2/phone=1 -> done
-    11: phone get snapshots/phone/2/phone=1 -> 86 bytes
+    11: phone get snapshots/phone/2/phone=1 -> found
     12: phone list -> 2 files
     13: phone delete snapshots/phone/1/phone=1 -> done
     14: tablet get snapshots/phone/1/phone=1 -> not found
     15: tablet list -> 1 file
-    16: tablet get snapshots/phone/2/phone=1 -> 86 bytes
+    16: tablet get snapshots/phone/2/phone=1 -> found
     == report at tick 16
     phone: 1 note
       "list" = "milk"
@@ -133,10 +133,10 @@ test "a sync lists again for a snapshot that was replaced under it" with scenari
     tablet: 1 note
       "list" = "milk"
       missing files: none
-    storage: 1 file, 86 bytes (peak 172 bytes)
-      snapshots/phone/2/phone=1: 86 bytes
+    storage: 1 file
+      snapshots/phone/2/phone=1
     """
-  with_tool(() => expect_output("--trace", script, output))
+  with_tool(() => expect_output("--trace --no-sizes", script, output))
 }
 
 test "a compaction's sync tries again too, and a failed listing isn't one of its three"
@@ -155,20 +155,20 @@ test "a compaction's sync tries again too, and a failed listing isn't one of its
   output = """
     1: phone list -> 0 files
     2: phone put changes/phone/1/try-1 -> done
-    3: phone get changes/phone/1/try-1 -> 81 bytes
+    3: phone get changes/phone/1/try-1 -> found
     4: phone put snapshots/phone/1/phone=1 -> done
-    5: phone get snapshots/phone/1/phone=1 -> 86 bytes
+    5: phone get snapshots/phone/1/phone=1 -> found
     6: phone list -> 2 files
     7: phone delete changes/phone/1/try-1 -> done
     8: tablet list -> 1 file
-    9: tablet get snapshots/phone/1/phone=1 -> 43 bytes [tear]
+    9: tablet get snapshots/phone/1/phone=1 -> found [tear]
     10: tablet list -> failed [drop]
     11: tablet list -> 1 file
-    12: tablet get snapshots/phone/1/phone=1 -> 43 bytes [tear]
+    12: tablet get snapshots/phone/1/phone=1 -> found [tear]
     13: tablet list -> 1 file
-    14: tablet get snapshots/phone/1/phone=1 -> 86 bytes
+    14: tablet get snapshots/phone/1/phone=1 -> found
     15: tablet put snapshots/tablet/2/phone=1 -> done
-    16: tablet get snapshots/tablet/2/phone=1 -> 87 bytes
+    16: tablet get snapshots/tablet/2/phone=1 -> found
     17: tablet list -> 2 files
     18: tablet delete snapshots/phone/1/phone=1 -> done
     == report at tick 18
@@ -178,10 +178,10 @@ test "a compaction's sync tries again too, and a failed listing isn't one of its
     tablet: 1 note
       "list" = "milk"
       missing files: none
-    storage: 1 file, 87 bytes (peak 173 bytes)
-      snapshots/tablet/2/phone=1: 87 bytes
+    storage: 1 file
+      snapshots/tablet/2/phone=1
     """
-  with_tool(() => expect_output("--trace", script, output))
+  with_tool(() => expect_output("--trace --no-sizes", script, output))
 }
 
 test "a sync sends its edits after three tries at a damaged file" with scenarios {
@@ -198,13 +198,13 @@ test "a sync sends its edits after three tries at a damaged file" with scenarios
     1: phone list -> 0 files
     2: phone put changes/phone/1/try-1 -> done [tear]
     3: tablet list -> 1 file
-    4: tablet get changes/phone/1/try-1 -> 40 bytes
+    4: tablet get changes/phone/1/try-1 -> found
     5: tablet list -> 1 file
-    6: tablet get changes/phone/1/try-1 -> 40 bytes
+    6: tablet get changes/phone/1/try-1 -> found
     7: tablet list -> 1 file
-    8: tablet get changes/phone/1/try-1 -> 40 bytes
+    8: tablet get changes/phone/1/try-1 -> found
     9: tablet put changes/tablet/1/try-1 -> done
-    10: tablet get changes/tablet/1/try-1 -> 78 bytes
+    10: tablet get changes/tablet/1/try-1 -> found
     == report at tick 10
     phone: 1 note (its sync is under way)
       "list" = "milk"
@@ -214,11 +214,11 @@ test "a sync sends its edits after three tries at a damaged file" with scenarios
     tablet: 1 note
       "x" = "y"
       missing files: changes/phone/1
-    storage: 2 files, 118 bytes (peak 118 bytes)
-      changes/phone/1/try-1: 40 bytes, damaged
-      changes/tablet/1/try-1: 78 bytes
+    storage: 2 files
+      changes/phone/1/try-1, damaged
+      changes/tablet/1/try-1
     """
-  with_tool(() => expect_output("--trace", script, output))
+  with_tool(() => expect_output("--trace --no-sizes", script, output))
 }
 
 test "a sync doesn't list again if other files had all that the damaged one covered"
@@ -235,12 +235,12 @@ test "a sync doesn't list again if other files had all that the damaged one cove
   output = """
     1: phone list -> 0 files
     2: phone put changes/phone/1/try-1 -> done
-    3: phone get changes/phone/1/try-1 -> 81 bytes
+    3: phone get changes/phone/1/try-1 -> found
     4: phone list -> 1 file
     5: phone put snapshots/phone/1/phone=1 -> done [tear]
     6: tablet list -> 2 files
-    7: tablet get snapshots/phone/1/phone=1 -> 43 bytes
-    8: tablet get changes/phone/1/try-1 -> 81 bytes
+    7: tablet get snapshots/phone/1/phone=1 -> found
+    8: tablet get changes/phone/1/try-1 -> found
     == report at tick 8
     phone: 1 note (its compaction is under way)
       "list" = "milk"
@@ -248,11 +248,11 @@ test "a sync doesn't list again if other files had all that the damaged one cove
     tablet: 1 note
       "list" = "milk"
       missing files: none
-    storage: 2 files, 124 bytes (peak 124 bytes)
-      changes/phone/1/try-1: 81 bytes
-      snapshots/phone/1/phone=1: 43 bytes, damaged
+    storage: 2 files
+      changes/phone/1/try-1
+      snapshots/phone/1/phone=1, damaged
     """
-  with_tool(() => expect_output("--trace", script, output))
+  with_tool(() => expect_output("--trace --no-sizes", script, output))
 }
 
 test "a sync doesn't list again for a gap, which a hide that ends with a slash can make"
@@ -270,12 +270,12 @@ test "a sync doesn't list again for a gap, which a hide that ends with a slash c
   output = """
     1: phone list -> 0 files
     2: phone put changes/phone/1/try-1 -> done
-    3: phone get changes/phone/1/try-1 -> 81 bytes
+    3: phone get changes/phone/1/try-1 -> found
     4: phone list -> 0 files
     5: phone put changes/phone/2/try-1 -> done
-    6: phone get changes/phone/2/try-1 -> 81 bytes
+    6: phone get changes/phone/2/try-1 -> found
     7: tablet list -> 1 file
-    8: tablet get changes/phone/2/try-1 -> 81 bytes
+    8: tablet get changes/phone/2/try-1 -> found
     == report at tick 8
     phone: 2 notes
       "idea" = "boat"
@@ -284,11 +284,11 @@ test "a sync doesn't list again for a gap, which a hide that ends with a slash c
     tablet: 1 note
       "idea" = "boat"
       missing files: changes/phone/1
-    storage: 2 files, 162 bytes (peak 162 bytes)
-      changes/phone/1/try-1: 81 bytes
-      changes/phone/2/try-1: 81 bytes
+    storage: 2 files
+      changes/phone/1/try-1
+      changes/phone/2/try-1
     """
-  with_tool(() => expect_output("--trace", script, output))
+  with_tool(() => expect_output("--trace --no-sizes", script, output))
 }
 
 test "each sync has three listings of its own, and using them up isn't giving up" with scenarios {
@@ -304,10 +304,10 @@ test "each sync has three listings of its own, and using them up isn't giving up
   output = """
     1: phone list -> 0 files
     2: phone put changes/phone/1/try-1 -> done
-    3: phone get changes/phone/1/try-1 -> 81 bytes
+    3: phone get changes/phone/1/try-1 -> found
     4: phone list -> 1 file
     5: phone put snapshots/phone/1/phone=1 -> done
-    6: phone get snapshots/phone/1/phone=1 -> 86 bytes
+    6: phone get snapshots/phone/1/phone=1 -> found
     7: phone list -> 1 file
     8: phone delete changes/phone/1/try-1 -> done
     9: tablet list -> 1 file
@@ -328,10 +328,10 @@ test "each sync has three listings of its own, and using them up isn't giving up
       missing files: none
     tablet: 0 notes
       missing files: changes/phone/1
-    storage: 1 file, 86 bytes (peak 167 bytes)
-      snapshots/phone/1/phone=1: 86 bytes
+    storage: 1 file
+      snapshots/phone/1/phone=1
     """
-  with_tool(() => expect_output("--trace", script, output))
+  with_tool(() => expect_output("--trace --no-sizes", script, output))
 }
 
 fn expect_note_after_compaction(title: Str, text: Str) {

@@ -8,7 +8,7 @@ import ./names { FileId }
 import ./network { Exchange, Network }
 import ./requests { Reply, Request }
 
-pub fn of_world(devices: Map<Text, Device>, network: Network) -> List<Text> {
+pub fn of_world(devices: Map<Text, Device>, network: Network, shows_sizes: Bool) -> List<Text> {
   var stored = Counts {}
   for path, _ in network.storage.files {
     if names.parse(path) is some(name) { stored.raise_all(name.reach()) }
@@ -16,7 +16,7 @@ pub fn of_world(devices: Map<Text, Device>, network: Network) -> List<Text> {
 
   var lines: List<Text> = ["== report at tick {network.now}"]
   for _, device in devices { lines.append(of_device(device, stored)) }
-  lines + of_storage(network)
+  lines + of_storage(network, shows_sizes)
 }
 
 fn of_device(device: Device, stored: Counts) -> List<Text> {
@@ -71,16 +71,16 @@ fn of_activity(device: Device) -> Text {
 }
 
 // This shows what storage really holds, and not what a listing would say.
-fn of_storage(network: Network) -> List<Text> {
+fn of_storage(network: Network, shows_sizes: Bool) -> List<Text> {
   storage = network.storage
   count = storage.files.size.with_noun("file", "files")
-  var lines: List<Text> = [
-    "storage: {count}, {of_size(storage.used_bytes)} (peak {of_size(storage.peak_bytes)})",
-  ]
+  total = ", {of_size(storage.used_bytes)} (peak {of_size(storage.peak_bytes)})"
+  var lines: List<Text> = ["storage: {count}{if shows_sizes { total } else { "" }}"]
   for path in storage.files.keys().sorted() {
     contents = storage.files[path]
     is_whole = names.parse(path) is some(name) and files.decode(name, contents) is not none
-    lines.push("  {path}: {of_size(contents.size)}{if is_whole { "" } else { ", damaged" }}")
+    size = if shows_sizes { ": {of_size(contents.size)}" } else { "" }
+    lines.push("  {path}{size}{if is_whole { "" } else { ", damaged" }}")
   }
 
   if network.late_count() > 0 {
@@ -92,9 +92,9 @@ fn of_storage(network: Network) -> List<Text> {
 
 fn of_size(size: Int) -> Text { size.with_noun("byte", "bytes") }
 
-pub fn of_exchange(request: Request, exchange: Exchange) -> Text {
+pub fn of_exchange(request: Request, exchange: Exchange, shows_sizes: Bool) -> Text {
   fault = if exchange.fault is some(fault) { " [{fault.word}]" } else { "" }
-  "{of_request(request)} -> {of_reply(exchange.reply)}{fault}"
+  "{of_request(request)} -> {of_reply(exchange.reply, shows_sizes)}{fault}"
 }
 
 pub fn of_request(request: Request) -> Text {
@@ -106,11 +106,11 @@ pub fn of_request(request: Request) -> Text {
   }
 }
 
-fn of_reply(reply: Reply) -> Text {
+fn of_reply(reply: Reply, shows_sizes: Bool) -> Text {
   match reply {
     :done => "done"
     :listing(paths) => paths.size.with_noun("file", "files")
-    :contents(contents) => of_size(contents.size)
+    :contents(contents) => if shows_sizes { of_size(contents.size) } else { "found" }
     :not_found => "not found"
     :failed => "failed"
   }

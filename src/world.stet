@@ -24,6 +24,7 @@ pub type World {
   pub readonly devices: Map<Text, Device> = Map(),
   pub readonly network: Network,
   is_tracing: Bool,
+  shows_sizes: Bool,
   output: List<Text> = [],
   record: ProofOnly<Record> = proof_only(Record.empty()),
   edits: ProofOnly<List<Edit>> = proof_only([]),  // every write and deletion so far
@@ -34,8 +35,8 @@ pub type World {
   claim @record.explains(@devices, @network)
   claim are_traced(@edits, @record.ledger, @devices)
 
-pub fn World.new(seed: Int, is_tracing: Bool = false) -> World {
-  World { network: Network.new(seed), is_tracing }
+pub fn World.new(seed: Int, is_tracing: Bool = false, shows_sizes: Bool = true) -> World {
+  World { network: Network.new(seed), is_tracing, shows_sizes }
 }
 
 // Returns the lines that the command prints. It can only name devices that have been added.
@@ -73,7 +74,7 @@ pub fn World.run(edit self, command: Command) -> List<Text> {
     :unhide => @network.unhide()
     :calm => @network.calm()
     :wait(ticks) => @wait(ticks)
-    :report => @output.append(report.of_world(@devices, @network))
+    :report => @output.append(report.of_world(@devices, @network, @shows_sizes))
   }
 
   replace(edit @output, [])
@@ -156,7 +157,7 @@ fn World.step(edit self, name: Str) {
   proof a_step_is_traced(was.record, @edits, step, was.devices, @devices)
 
   if @is_tracing {
-    @output.push("{@network.now}: {name} {report.of_exchange(request, exchange)}")
+    @output.push("{@network.now}: {name} {report.of_exchange(request, exchange, @shows_sizes)}")
   }
 }
 
