@@ -62,10 +62,10 @@ This is part of the first report from examples/gap.txt.
       "idea" = "a boat"
       "list" = "milk"
       missing files: changes/phone/2
-    storage: 3 files, 251 bytes (peak 332 bytes)
-      changes/phone/2/try-1: 81 bytes
-      changes/phone/3/try-1: 83 bytes
-      snapshots/laptop/1/phone=1: 87 bytes
+    storage: 3 files, 260 bytes (peak 344 bytes)
+      changes/phone/2/try-1: 84 bytes
+      changes/phone/3/try-1: 86 bytes
+      snapshots/laptop/1/phone=1: 90 bytes
 
 *Missing files* are those that the device knows of, from a listing or a gap in the numbers, but hasn't
 read. A report also has *unseen files*, which the device has had no hint of, and *unconfirmed edits*,

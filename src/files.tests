@@ -1,3 +1,4 @@
+import codec
 import ./names
 
 fn named(path: Str) -> Name { names.parse(path) else panic("the test's path is valid") }
@@ -48,4 +49,22 @@ test "any file that's cut short is refused, even if its checksum matches" (notes
     file = concat([whole[..checksum_at], crc.crc32c(0, body[..size]).be_bytes(), body[..size]])
     expect decode(name, file) == if size == body.size { some(notes) } else { none }
   }
+}
+
+// The program wrote this before texts had a lineage. "list" has had two writes, and "plan" has two
+// rivals.
+fn old_snapshot() -> Notes {
+  hex = [
+    "00000000000000a2af8b404d82b1c94bdd5822736e617073686f74732f70686f6e652f312f6c6170746f703d",
+    "312c70686f6e653d31815e6864446c697374811a98a1032f96d8f32cf5817a98624570686f6e6502496d696c",
+    "6b0a656767734570686f6e6544706c616e811a98a2032f96d8f32cf5817a98624570686f6e65014468696b65",
+    "4570686f6e65817a9862466c6170746f7001447377696d466c6170746f70",
+  ]
+  file = codec.from_hex(hex.join("")) else panic("it's hexadecimal")
+  decode(named("snapshots/phone/1/laptop=1,phone=1"), file) else panic("it has to open")
+}
+
+test "a file from before notes could merge still opens" {
+  expect old_snapshot().wordings("list").map(wording => copy wording.text) == ["milk\neggs"]
+  expect old_snapshot().wordings("plan").map(wording => copy wording.text) == ["swim", "hike"]
 }

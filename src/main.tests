@@ -42,11 +42,11 @@ test "the report has notes, conflicts, missing files, unconfirmed edits and stor
         from laptop: "swim"
         from phone: "hike"
       missing files: changes/phone/1
-    storage: 4 files, 293 bytes (peak 293 bytes)
-      changes/laptop/1/try-1: 42 bytes, damaged
-      changes/laptop/1/try-2: 84 bytes
-      changes/phone/1/try-1: 86 bytes
-      changes/phone/2/try-1: 81 bytes
+    storage: 4 files, 303 bytes (peak 303 bytes)
+      changes/laptop/1/try-1: 43 bytes, damaged
+      changes/laptop/1/try-2: 87 bytes
+      changes/phone/1/try-1: 89 bytes
+      changes/phone/2/try-1: 84 bytes
     network: 1 request still to arrive
     """
   with_tool(() => expect_output("", script, output))
@@ -68,22 +68,22 @@ test "a trace shows each request, with what went wrong" with scenarios {
   output = """
     1: phone list -> 0 files
     2: phone put changes/phone/1/try-1 -> done [repeat]
-    3: phone get changes/phone/1/try-1 -> 81 bytes
+    3: phone get changes/phone/1/try-1 -> 84 bytes
     4: phone put snapshots/phone/1/phone=1 -> done
-    5: phone get snapshots/phone/1/phone=1 -> 86 bytes
+    5: phone get snapshots/phone/1/phone=1 -> 89 bytes
     6: phone list -> 2 files
     6: phone crashes
     == report at tick 6
     phone: 1 note (its last compaction crashed)
       "list" = "milk"
       missing files: none
-    storage: 2 files, 167 bytes (peak 167 bytes)
-      changes/phone/1/try-1: 81 bytes
-      snapshots/phone/1/phone=1: 86 bytes
+    storage: 2 files, 173 bytes (peak 173 bytes)
+      changes/phone/1/try-1: 84 bytes
+      snapshots/phone/1/phone=1: 89 bytes
     network: 1 request still to arrive
     7: phone list -> 2 files
     8: phone put snapshots/phone/2/phone=1 -> done
-    9: phone get snapshots/phone/2/phone=1 -> 86 bytes
+    9: phone get snapshots/phone/2/phone=1 -> 89 bytes
     10: phone list -> 3 files
     11: phone delete changes/phone/1/try-1 -> done
     12: phone delete snapshots/phone/1/phone=1 -> done
@@ -92,9 +92,9 @@ test "a trace shows each request, with what went wrong" with scenarios {
     phone: 1 note
       "list" = "milk"
       missing files: none
-    storage: 2 files, 167 bytes (peak 253 bytes)
-      changes/phone/1/try-1: 81 bytes
-      snapshots/phone/2/phone=1: 86 bytes
+    storage: 2 files, 173 bytes (peak 262 bytes)
+      changes/phone/1/try-1: 84 bytes
+      snapshots/phone/2/phone=1: 89 bytes
     """
   with_tool(() => expect_output("--trace", script, output))
 }

@@ -3,13 +3,28 @@
 part proofs/copies
 
 import ./counts { Counts, is_at_least }
+import ./lineage { Lineage }
+import ./lines { Line, Stamp }
 
 // What one edit made of a note. A deletion is a version too, so that a note can only go away
 // because someone deleted it.
 pub data Version {
   author: Text,
-  seen: Counts,  // the edits of this note that its author knew of, including this one
-  text: Text?,   // none for a deletion
+  seen: Counts,              // the edits of this note that its author knew of, including this one
+  text: Text?,               // none for a deletion
+  lineage: Lineage? = none,  // none for a deletion or a fresh start
+}
+
+fn Version.stamp(self) -> Stamp { Stamp { author: @author, number: @seen.of(@author) } }
+
+// The fresh start that it goes back to.
+fn Version.start(self) -> Stamp {
+  if @lineage is some(known) { known.start } else { @stamp() }
+}
+
+fn Version.lines(self) -> List<Line> {
+  text = @text else return []
+  if @lineage is some(known) { known.lines(text) } else { lines.afresh(text, @stamp()) }
 }
 
 pub spec fn Version.replaces(self, other: Version) -> Bool {
@@ -242,7 +257,17 @@ pub fn Notes.next_version(self, title: Str, author: Str, take text: Text?) -> Ve
   }
 
   seen.raise(author, seen.of(author) + 1)
-  Version { author, seen, text }
+  var next = Version { author, seen, text }
+  if @by_title.get(title) is some(note) { next.lineage = note.lineage_of(next) }
+  next
+}
+
+// Compares the next version with the text that's shown. Returns none if it starts afresh.
+fn Note.lineage_of(self, next: Version) -> Lineage? {
+  text = try next.text
+  [only] = @versions else return none
+  if lines.is_too_long(try only.text) or lines.is_too_long(text) { return none }
+  Lineage.of(only.start(), lines.rewrite(only.lines(), text, next.stamp()))
 }
 
 pub spec fn Notes.has_text(self, title: Text, text: Text) -> Bool {

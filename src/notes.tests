@@ -60,3 +60,31 @@ test "merging gives the same notes in any order, and again" (steps: List<Step>) 
   expect merged(all, held[1]) == all
   expect merged(Notes {}, all) == all
 }
+
+fn Notes.starts_afresh(self, text: Str) -> Bool {
+  next = @next_version("list", "tablet", text)
+  next.start() == next.stamp()
+}
+
+test "a write goes back to the same fresh start as the text that it saw" {
+  first = edited(Notes {}, "phone", "milk")
+  third = edited(edited(first, "laptop", ""), "phone", "eggs").by_title["list"].versions[0]
+  expect third.start() == Stamp { author: "phone", number: 1 }
+}
+
+test "a write starts afresh on no note, a conflict, a deletion's survivor or identical rivals" {
+  first = edited(Notes {}, "phone", "milk")
+  oat = edited(first, "phone", "oat milk")
+  expect not oat.starts_afresh("tea")
+  expect Notes {}.starts_afresh("tea") and edited(oat, "phone", none).starts_afresh("tea")
+  expect merged(oat, edited(first, "laptop", "soy milk")).starts_afresh("tea")
+  expect merged(oat, edited(first, "laptop", none)).starts_afresh("tea")
+  expect merged(oat, edited(first, "laptop", "oat milk")).starts_afresh("tea")
+}
+
+test "a write starts afresh if the old or new text has over 2,000 lines" {
+  (old_count, new_count) = (each(1, 2000, 2001), each(1, 2000, 2001))
+  before = edited(Notes {}, "phone", "a{"\n".repeat(old_count - 1)}")
+  expect before.starts_afresh("b{"\n".repeat(new_count - 1)}")
+    == (old_count == 2001 or new_count == 2001)
+}

@@ -16,8 +16,8 @@ phone: 1 note
 laptop: 1 note
   "list" = "milk, eggs"
   missing files: none
-storage: 1 file, 92 bytes (peak 272 bytes)
-  snapshots/phone/1/phone=1: 92 bytes
+storage: 1 file, 95 bytes (peak 281 bytes)
+  snapshots/phone/1/phone=1: 95 bytes
 END
 "$PROGRAM" script > out
 diff expected out
