@@ -1,0 +1,85 @@
+// Here a text has spaces between its lines.
+fn start(author: Str, text: Str) -> Rival {
+  var seen = Counts {}
+  seen.raise(author, 1)
+  Rival(seen, lines.afresh(text.replace(" ", "\n"), Stamp { author, number: 1 }))
+}
+
+fn write_over(rivals: [Rival], author: Str, text: Str) -> Rival {
+  var seen = Counts {}
+  for rival in rivals { seen.raise_all(rival.seen) }
+  stamp = Stamp { author, number: seen.of(author) + 1 }
+  seen.raise(author, stamp.number)
+  shown = merge(rivals) else panic("these rivals merge")
+  Rival(seen, lines.rewrite(shown, text.replace(" ", "\n"), stamp))
+}
+
+fn Rival.then(self, author: Str, text: Str) -> Rival { write_over([self], author, text) }
+
+fn outcome(rivals: [Rival]) -> Text {
+  if merge(rivals) is some(merged) { lines.text_of(merged).replace("\n", " ") } else { "conflict" }
+}
+
+test "additions, changes and removals all apply, even on neighboring lines" {
+  base = start("a", "1 2 3")
+  expect outcome([base.then("a", "one 2 3"), base.then("b", "1 3"), base.then("c", "1 2 new 3")])
+    == "one new 3"
+}
+
+test "a changed line survives just the removals that didn't see the change" {
+  base = start("a", "1 2")
+  changed = base.then("a", "1 two")
+  expect outcome([changed, base.then("b", "1")]) == "1 two"
+  expect outcome([changed.then("a", "one two"), changed.then("b", "1")]) == "one"
+}
+
+test "changes to the same words count once, but each has to be seen to be replaced" {
+  base = start("a", "1 2")
+  (ours, theirs) = (base.then("a", "1 two"), base.then("b", "one two"))
+  both = write_over([ours, theirs], "a", "one two 3")
+  expect outcome([ours, theirs]) == "one two"
+  expect outcome([both, ours.then("c", "1")]) == "one two 3"
+  expect outcome([both, ours.then("c", "1 TWO")]) == "conflict"
+  expect outcome([both, write_over([ours, theirs], "c", "one TWO")]) == "one TWO 3"
+}
+
+test "different changes of a line conflict, until one is changed to match or removed" {
+  base = start("a", "1 2")
+  (ours, theirs) = (base.then("a", "1 two"), base.then("b", "1 TWO"))
+  expect outcome([ours, theirs]) == "conflict"
+  expect outcome([ours.then("a", "1 2"), theirs]) == "conflict"
+  expect outcome([ours.then("a", "one TWO"), theirs]) == "one TWO"
+  expect outcome([ours.then("a", "1"), theirs]) == "1 TWO"
+}
+
+test "a line that both rivals have is gone if each has removed the other's change" {
+  base = start("a", "1 2")
+  (ours, theirs) = (base.then("a", "1 two"), base.then("b", "1 TWO"))
+  first = write_over([ours.then("a", "1"), theirs], "a", "1 TWO")
+  second = write_over([theirs.then("b", "1"), ours], "b", "1 two")
+  expect outcome([first, second]) == "1"
+}
+
+test "a choice of order goes by who added the line, and not who changed it or wrote the rival" {
+  base = start("c", "1")
+  expect outcome([base.then("b", "1 x y"), base.then("a", "1 x z")]) == "1 x z x y"
+  expect outcome([base.then("a", "1 x").then("z", "1 X"), base.then("b", "1 y")]) == "1 X y"
+}
+
+test "a choice between one device's lines goes to the earlier write, and then the higher line" {
+  base = start("a", "1 2")
+  changed = base.then("b", "1 two")
+  expect outcome([base.then("a", "1").then("a", "1 x"), changed]) == "1 two x"
+  expect outcome([base.then("a", "2").then("a", "two"), base.then("b", "1").then("b", "one")])
+    == "one two"
+}
+
+test "rivals conflict if no order fits them all, but a removed line has no say" {
+  base = start("m", "1")
+  (top, bottom) = (base.then("z", "z 1"), base.then("a", "1 a"))
+  with_the_middle = write_over([top, bottom], "b", "z 1 a")
+  without_it = write_over([top, bottom, base.then("c", "")], "c", "a z")
+  expect outcome([top, bottom, base.then("c", "")]) == "a z"
+  expect outcome([with_the_middle, without_it]) == "conflict"
+  expect outcome([with_the_middle, without_it.then("c", "a")]) == "a"
+}
