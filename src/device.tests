@@ -27,7 +27,10 @@ fn Device.remaining_operations(edit self, edit network: Network) -> List<Operati
 }
 
 fn Device.texts(self) -> List<Text> {
-  @notes.shown().flat_map(((title, wordings)) => wordings.map(wording => "{title}={wording.text}"))
+  @notes.shown().flat_map(((title, view)) => match view {
+    :plain(text) | :merged(text, _) => ["{title}={text}"]
+    :conflict(wordings) => wordings.map(wording => "{title}={wording.text}")
+  })
 }
 
 fn Network.paths(self) -> List<Text> { @storage.files.keys().sorted() }

@@ -334,6 +334,49 @@ test "each sync has three listings of its own, and using them up isn't giving up
   with_tool(() => expect_output("--trace --no-sizes", script, output))
 }
 
+test "edits to different lines merge, until a write replaces the rivals" with scenarios {
+  script = """
+    devices phone laptop
+    write phone list "milk\\neggs\\ntea"
+    sync phone
+    sync laptop
+    write phone list "oat milk\\neggs\\ntea\\nbread"
+    write laptop list "milk\\n6 eggs\\ntea\\njam"
+    sync phone laptop
+    sync phone laptop
+    report
+    write phone list "oat milk\\n6 eggs\\njam\\nbread"
+    sync phone
+    sync laptop
+    """
+  output = """
+    == report at tick 15
+    phone: 1 note
+      "list" = "oat milk\\n6 eggs\\ntea\\njam\\nbread" (merged from laptop, phone)
+      missing files: none
+    laptop: 1 note
+      "list" = "oat milk\\n6 eggs\\ntea\\njam\\nbread" (merged from laptop, phone)
+      missing files: none
+    storage: 3 files
+      changes/laptop/1/try-1
+      changes/phone/1/try-1
+      changes/phone/2/try-1
+    == report at tick 20
+    phone: 1 note
+      "list" = "oat milk\\n6 eggs\\njam\\nbread"
+      missing files: none
+    laptop: 1 note
+      "list" = "oat milk\\n6 eggs\\njam\\nbread"
+      missing files: none
+    storage: 4 files
+      changes/laptop/1/try-1
+      changes/phone/1/try-1
+      changes/phone/2/try-1
+      changes/phone/3/try-1
+    """
+  with_tool(() => expect_output("--no-sizes", script, output))
+}
+
 fn expect_note_after_compaction(title: Str, text: Str) {
   script = "devices a b\nwrite a {quote(title)} {quote(text)}\ncompact a\nsync b"
   output = run_command("", input: script).stdout

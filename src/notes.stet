@@ -2,9 +2,11 @@
 // however often it's repeated, so files may arrive late, twice or inside a snapshot.
 part proofs/copies
 
+import ./comparison
 import ./counts { Counts, is_at_least }
 import ./lineage { Lineage }
 import ./lines { Line, Stamp }
+import ./merging { Rival }
 
 // What one edit made of a note. A deletion is a version too, so that a note can only go away
 // because someone deleted it.
@@ -36,8 +38,11 @@ pub data Note { versions: List<Version> = [] }
 
 pub data Notes { by_title: Map<Text, Note> = Map() }
 
-// A text that the user sees, and the device that wrote it.
+// A whole text, and the device that wrote it.
 pub data Wording { author: Text, text: Text }
+
+// What the user sees of a note. A merge is worked out when it's needed, and is never saved or sent.
+pub type View = plain(Text) | merged(Text, writers: List<Text>) | conflict(List<Wording>)
 
 // The note has exactly this version, or a later one whose author had seen it.
 pub spec fn Note.accounts_for(self, version: Version) -> Bool {
@@ -265,9 +270,26 @@ pub fn Notes.next_version(self, title: Str, author: Str, take text: Text?) -> Ve
 // Compares the next version with the text that's shown. Returns none if it starts afresh.
 fn Note.lineage_of(self, next: Version) -> Lineage? {
   text = try next.text
-  [only] = @versions else return none
-  if lines.is_too_long(try only.text) or lines.is_too_long(text) { return none }
-  Lineage.of(only.start(), lines.rewrite(only.lines(), text, next.stamp()))
+  first = try @versions.first()
+  for version in @versions {
+    if lines.is_too_long(try version.text) { return none }
+  }
+
+  if @versions.size > 1 and @versions.all(version => version.text == first.text) { return none }
+  shown = if @versions.size == 1 { first.lines() } else { try merge_lines(@rivals()) }
+  if shown.size > comparison.max_lines or lines.is_too_long(text) { return none }
+  Lineage.of(first.start(), lines.rewrite(shown, text, next.stamp()))
+}
+
+// In order of their authors' names, so that it makes no difference which arrived first.
+fn Note.rivals(self) -> List<Version> {
+  @versions.filter(version => version.text is not none).sorted_by(version => version.author[..])
+}
+
+// Returns none for a conflict.
+fn merge_lines(rivals: [Version]) -> List<Line>? {
+  if rivals.any(rival => rival.start() != rivals[0].start()) { return none }
+  merging.merge(rivals.map(rival => Rival(rival.seen, rival.lines())))
 }
 
 pub spec fn Notes.has_text(self, title: Text, text: Text) -> Bool {
@@ -278,8 +300,7 @@ pub spec fn Notes.shows(self, title: Text) -> Bool {
   @by_title.get(title) is some(note) and any held in note.versions { held.text is not none }
 }
 
-// A note has no wordings if it's deleted or unknown, and several if it has a conflict. Devices that
-// happened to write the same text have no conflict.
+// A note has no wordings if it's deleted or unknown, and several if it has rivals that differ.
 pub fn Notes.wordings(self, title: Str) -> List<Wording> {
   // The user sees just the texts of the note's versions, exactly as they are.
   claim every text: Text {
@@ -316,9 +337,32 @@ pub fn Notes.wordings(self, title: Str) -> List<Wording> {
   wordings
 }
 
+// Returns none if the note is deleted or unknown.
+pub fn Notes.view(self, title: Str) -> View? {
+  wordings = @wordings(title)
+  if wordings.is_empty() { return none }
+  if wordings is [only] { return :plain(only.text) }
+  rivals = @by_title[title].rivals()
+  merged = merge_lines(rivals) else return :conflict(wordings)
+  :merged(lines.text_of(merged), rivals.map(rival => copy rival.author))
+}
+
+// The view has just the note's texts, or else what they merge to.
+pub spec fn Notes.appears_as(self, title: Text, view: View) -> Bool {
+  match view {
+    :plain(only) => every text: Text { (text == only) == @has_text(title, text) }
+    :merged(text, _) => @by_title.get(title) is some(note)
+      and merge_lines(note.rivals()) is some(merged)
+      and text == lines.text_of(merged)
+    :conflict(wordings) => every text: Text {
+      wordings.any(wording => wording.text == text) == @has_text(title, text)
+    }
+  }
+}
+
 // The notes as the user sees them, in order of their titles.
-pub fn Notes.shown(self) -> List<(Text, List<Wording>)> {
-  // Every text is shown under its own title, and nothing else is.
+pub fn Notes.shown(self) -> List<(Text, View)> {
+  // Every text is shown under its own title, whole or merged, and nothing else is.
   claim every title: Text {
     every text: Text {
       if @has_text(title, text) {
@@ -327,16 +371,12 @@ pub fn Notes.shown(self) -> List<(Text, List<Wording>)> {
     }
   }
 
-  claim every entry in result {
-    every text: Text {
-      entry.1.any(wording => wording.text == text) == @has_text(entry.0, text)
-    }
-  }
+  claim every entry in result { @appears_as(entry.0, entry.1) }
 
   // A deleted note isn't shown at all.
-  claim every entry in result { not entry.1.is_empty() }
+  claim every entry in result { @shows(entry.0) }
 
-  var shown = List<(Text, List<Wording>)>()
+  var shown = List<(Text, View)>()
   titles = @by_title.keys().sorted()
   for at, title in titles {
     invariant every i in 0..at {
@@ -347,8 +387,7 @@ pub fn Notes.shown(self) -> List<(Text, List<Wording>)> {
       }
     }
 
-    wordings = @wordings(title)
-    if not wordings.is_empty() { shown.push((title, wordings)) }
+    if @view(title) is some(view) { shown.push((title, view)) }
   }
 
   shown

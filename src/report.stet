@@ -24,13 +24,16 @@ fn of_device(device: Device, stored: Counts) -> List<Text> {
   var lines: List<Text> = [
     "{device.name}: {notes.size.with_noun("note", "notes")}{of_activity(device)}",
   ]
-  for (title, wordings) in notes {
-    if wordings is [only] {
-      lines.push("  {quote(title)} = {quote(only.text)}")
-    } else {
-      lines.push("  {quote(title)} has a conflict")
-      for wording in wordings {
-        lines.push("    from {wording.author}: {quote(wording.text)}")
+  for (title, view) in notes {
+    match view {
+      :plain(text) => lines.push("  {quote(title)} = {quote(text)}")
+      :merged(text, writers) =>
+        lines.push("  {quote(title)} = {quote(text)} (merged from {writers.join(", ")})")
+      :conflict(wordings) => {
+        lines.push("  {quote(title)} has a conflict")
+        for wording in wordings {
+          lines.push("    from {wording.author}: {quote(wording.text)}")
+        }
       }
     }
   }

@@ -2,6 +2,7 @@
 // from model.tests, and not from the devices' merge or their rule for which file supersedes which.
 import random
 import ./files
+import ./line_model { Outcome }
 import ./model { ChangeFile, Model, Texts }
 import ./names { Name }
 import ./network { Fault, Lag, Mishap }
@@ -42,13 +43,18 @@ fn Audit.new(titles: [Text; 3], seed: Int, fault_rate: Int, lag: Ticks) -> Audit
   Audit { world, titles }
 }
 
-fn shown_texts(notes: Notes) -> Texts {
-  var texts: Texts = Set()
-  for (title, wordings) in notes.shown() {
-    for wording in wordings { texts.add((copy title, copy wording.text)) }
-  }
-
-  texts
+fn outcomes(notes: Notes) -> Map<Text, Outcome> {
+  Map.of(
+    notes.shown(),
+    ((title, view)) => (
+      copy title,
+      match view {
+        :plain(text) => Outcome.plain(text)
+        :merged(text, writers) => Outcome.merged(text, writers)
+        :conflict(wordings) => Outcome.conflict(Set.of(wordings.map(wording => copy wording.text)))
+      },
+    ),
+  )
 }
 
 fn stored_texts(notes: Notes) -> Texts {
@@ -154,9 +160,12 @@ fn Audit.run(edit self, command: Command) {
   files_before = copy @world.network.storage.files
   _ = @world.run(command)
 
-  // Rules 3 and 5: a device shows each text that it has written or read, until it learns of an edit
-  // that replaced it, and shows nothing else.
-  for name, device in @world.devices { expect shown_texts(device.notes) == @model.shown_by(name) }
+  // Rules 3 and 5: a device has each text that it has written or read, until it learns of an edit
+  // that replaced it, and has nothing else.
+  for name, device in @world.devices { expect stored_texts(device.notes) == @model.texts_of(name) }
+
+  // Rules 9 to 11: it shows what those edits come to, however they reached it.
+  for name, device in @world.devices { expect outcomes(device.notes) == @model.shown_by(name) }
 
   // It's missing just the files that any of its listings has hinted at, and that it hasn't read.
   for name, device in @world.devices {
@@ -227,9 +236,10 @@ fn Audit.settle(edit self) {
   @run(:add_devices(["newcomer"]))
   @complete("newcomer", :sync)
 
-  // Rules 5 and 6: everyone shows just the texts that nobody replaced.
+  // Rules 5 and 6: everyone has just the texts that nobody replaced, and shows the same.
   for _, device in @world.devices {
-    expect shown_texts(device.notes) == @model.live()
+    expect stored_texts(device.notes) == @model.live()
+    expect device.notes.shown() == @world.devices["newcomer"].notes.shown()
     expect device.missing().is_empty() and device.unsent().is_empty()
   }
 

@@ -1,0 +1,146 @@
+// A slow, plain account of how lines merge, for model.tests. Unlike the program, it keeps every
+// edit for good, with the lines that it added, changed and removed. An edit's id is its position in
+// `edits`.
+
+// The edit that added it, and its position in that edit's text.
+pub type LineKey = (Int, Int)
+
+pub data Edit {
+  title: Text,
+  author: Text,
+  text: Text?,
+  seen: Set<Int>,
+  start: Int = 0,
+  order: List<LineKey> = [],
+  wrote: Map<LineKey, Text> = Map(),
+  removed: Set<LineKey> = Set(),
+}
+
+pub type Outcome = plain(Text) | merged(Text, writers: List<Text>) | conflict(Set<Text>)
+
+data ShownLine { key: LineKey, words: Text }
+
+fn lines_in(text: Str) -> List<Str> {
+  if text == "" { [] } else { text.split_text("\n") }
+}
+
+fn joined(lines: [ShownLine]) -> Text { lines.map(line => copy line.words).join("\n") }
+
+// What a device shows, if these are the note's edits that nothing has replaced.
+pub fn outcome(edits: [Edit], latest: [Int]) -> Outcome? {
+  rivals = latest.filter(id => edits[id].text is not none)
+  texts = Set.of(rivals.filter_map(id => copy edits[id].text))
+  if texts.size <= 1 { return :plain(try texts.keys().first()) }
+  lines = merge(edits, rivals) else return :conflict(texts)
+  :merged(joined(lines), rivals.map(id => copy edits[id].author).sorted())
+}
+
+fn merge(edits: [Edit], rivals: [Int]) -> List<ShownLine>? {
+  start = edits[rivals[0]].start
+  if rivals.any(id => edits[id].start != start) { return none }
+  behind = Set.of(rivals.flat_map(id => edits[id].seen.keys() + [id]))
+    .keys()
+    .filter(id => edits[id].start == start)
+
+  var left = Map<LineKey, Text>()
+  for id in behind {
+    later = behind.filter(other => edits[other].seen.has(id))
+    for key, words in edits[id].wrote {
+      if later.any(other => edits[other].wrote.has(key) or edits[other].removed.has(key)) {
+        continue
+      }
+
+      if left.get_or_insert(key, words) != words { return none }
+    }
+  }
+
+  var lines = List<ShownLine>()
+  while not left.is_empty() {
+    orders = rivals.map(id => edits[id].order.filter(key => left.has(key)))
+    free = orders
+      .filter_map(order => order.first())
+      .filter(key => orders.all(order => order.find(key) is none | some(0)))
+    key = try free.min_by(key => (edits[key.0].author[..], key.0, key.1))
+    lines.push(ShownLine { key, words: left[key] })
+    left.swap_remove(key)
+  }
+
+  lines
+}
+
+// Fills in what a new edit does to the lines that its device shows.
+pub fn next_edit(edits: [Edit], latest: [Int], take new: Edit) -> Edit {
+  id = Int(edits.size)
+  new.start = id
+  text = copy (new.text else return new)
+  after = lines_in(text)
+
+  var before = List<ShownLine>()
+  shown: Text? = match outcome(edits, latest) {
+    some(:plain(only)) if latest.size == 1 => only
+    some(:merged(merged, writers)) if latest.size == writers.size => merged
+    else => none
+  }
+
+  if shown is some(was) and lines_in(was).size <= 2000 and after.size <= 2000 {
+    new.start = edits[latest[0]].start
+    all = merge(edits, latest) else panic("it shows no conflict")
+    new.removed = Set.of(all.map(line => line.key))
+    if was != "" { before = all }
+  }
+
+  kept = keep(before.map(line => line.words[..]), after)
+  for at, words in after {
+    (old_above, new_above) = kept.last_where(pair => pair.1 <= at) else (-1, -1)
+    old_below = kept.first_where(pair => pair.1 > at)?.0 else before.size
+    old_at = old_above + at - new_above
+    key = if old_at < old_below { before[old_at].key } else { (id, at) }
+    new.order.push(key)
+    new.removed.swap_remove(key)
+    if at != new_above { new.wrote[key] = words }
+  }
+
+  new
+}
+
+// The old and new positions of the lines that are kept, with ties settled as NOTES.md says.
+fn keep(before: [Str], after: [Str]) -> List<(Int, Int)> {
+  var kept = List<(Int, Int)>(), i = 0, j = 0, old_end = Int(before.size), new_end = Int(after.size)
+  while i < old_end and j < new_end and before[i] == after[j] {
+    kept.push((i, j))
+    (i, j) = (i + 1, j + 1)
+  }
+
+  while i < old_end and j < new_end and before[old_end - 1] == after[new_end - 1] {
+    (old_end, new_end) = (old_end - 1, new_end - 1)
+    kept.push((old_end, new_end))
+  }
+
+  var known = Map<(Int, Int), Int>()
+  while i < old_end and j < new_end {
+    if before[i] == after[j] {
+      kept.push((i, j))
+      (i, j) = (i + 1, j + 1)
+    } else {
+      (i, j) = [(i + 1, j + 1), (i + 1, j), (i, j + 1)].min_by(
+        ((x, y)) => -most_kept(before[x..old_end], after[y..new_end], edit known)
+      ) else panic("there are three ways")
+    }
+  }
+
+  kept.sorted()
+}
+
+fn most_kept(before: [Str], after: [Str], edit known: Map<(Int, Int), Int>) -> Int {
+  if before.is_empty() or after.is_empty() { return 0 }
+  sizes = (Int(before.size), Int(after.size))
+  if known.get(sizes) is some(count) { return count }
+  most = if before[0] == after[0] {
+    1 + most_kept(before[1..], after[1..], edit known)
+  } else {
+    max(most_kept(before[1..], after, edit known), most_kept(before, after[1..], edit known))
+  }
+
+  known[sizes] = most
+  most
+}
