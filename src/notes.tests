@@ -1,3 +1,7 @@
+import random
+import ./model { ChangeFile, Model }
+import ./revisions { outcomes, revised }
+
 fn Notes.write(edit self, author: Str, take text: Text?) {
   @add("list", @next_version("list", author, text))
 }
@@ -87,4 +91,74 @@ test "a write starts afresh if the old or new text has over 2,000 lines" {
   before = edited(Notes {}, "phone", "a{"\n".repeat(old_count - 1)}")
   expect before.starts_afresh("b{"\n".repeat(new_count - 1)}")
     == (old_count == 2001 or new_count == 2001)
+}
+
+// Each edit travels by itself, so a device may get any of them, in any order. Returns how often a
+// device showed a merge.
+fn run_against_the_model(seed: Int, device_count: Int) -> Int {
+  names = ["phone", "Watch", "laptop", "tablet", "desk"]
+  var rng = random.new(seed), model = Model.new(), merges = 0
+  var held = List.filled(device_count, Notes {}), sent = List<(ChangeFile, Version)>()
+  for step in 0..60 {
+    at = rng.below(device_count)
+    name = names[at]
+    if step == 0 or (not held[at].shown().is_empty() and rng.below(5) < 2) {
+      text = revised(model.shown_by(name).get("list"), edit rng)
+      is_deletion = step > 0 and rng.below(40) == 0
+      if is_deletion { model.delete(name, "list") } else { model.write(name, "list", text) }
+      version = held[at].next_version("list", name, if is_deletion { none } else { text })
+      held[at].add("list", version)
+      model.upload((copy name, step))
+      sent.push(((copy name, step), version))
+    } else {
+      (file, version) = sent[sent.size - 1 - rng.below(min(sent.size, 6))]
+      held[at].add("list", version)
+      model.download(name, [file])
+    }
+
+    expect outcomes(held[at]) == model.shown_by(name)
+    if held[at].view("list") is some(:merged(_, _)) { merges += 1 }
+  }
+
+  // Rule 11: the order of arrival makes no difference, even to what the next write saves.
+  var forward = Notes {}, shuffled = Notes {}
+  for (_, version) in sent { forward.add("list", version) }
+  rng.shuffle(edit sent)
+  for (_, version) in sent { shuffled.add("list", version) }
+  expect shuffled.shown() == forward.shown()
+  expect shuffled.next_version("list", "new", "tea") == forward.next_version("list", "new", "tea")
+  merges
+}
+
+test "devices that revise a note show what the model does, in whatever order edits arrive" {
+  set_time_limit(120s)
+  device_count = each(2..=5)
+  var merges = 0
+  for seed in 0..400 { merges += run_against_the_model(seed, device_count) }
+  expect merges >= 1000
+}
+
+test "rivals that survive a deletion merge, and the next write starts afresh" {
+  first = edited(Notes {}, "phone", "milk\neggs")
+  both = merged(edited(first, "phone", "oat milk\neggs"), edited(first, "laptop", "milk"))
+  all = merged(both, edited(first, "desk", none))
+  expect all.view("list") == :merged("oat milk", ["laptop", "phone"])
+  expect all.starts_afresh("tea") and not both.starts_afresh("tea")
+}
+
+test "identical rivals merge like any others beside one that differs" {
+  first = edited(Notes {}, "a", "milk")
+  both = merged(edited(first, "a", "milk\ntea"), edited(first, "b", "milk\ntea"))
+  expect both.view("list") == :plain("milk\ntea")
+  expect merged(both, edited(first, "c", "oat milk")).view("list")
+    == :merged("oat milk\ntea\ntea", ["a", "b", "c"])
+}
+
+test "a merge may have over 2,000 lines, and then the next write starts afresh" {
+  first = edited(Notes {}, "a", "top")
+  count = each(2000, 2001)
+  (ours, theirs) = ("\na".repeat(1000), "\nb".repeat(count - 1001))
+  both = merged(edited(first, "a", "top{ours}"), edited(first, "b", "top{theirs}"))
+  expect both.view("list") == :merged("top{ours}{theirs}", ["a", "b"])
+  expect both.starts_afresh("tea") == (count == 2001)
 }

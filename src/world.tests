@@ -2,12 +2,12 @@
 // from model.tests, and not from the devices' merge or their rule for which file supersedes which.
 import random
 import ./files
-import ./line_model { Outcome }
 import ./model { ChangeFile, Model, Texts }
 import ./names { Name }
 import ./network { Fault, Lag, Mishap }
 import ./notes { Notes }
 import ./requests { Operation }
+import ./revisions { outcomes, revised }
 
 type Who = a | b | c
 
@@ -16,6 +16,7 @@ type Title = Int where 0 <= it < 3
 
 type Action =
   | write(Who, Title, Text)
+  | revise(Who, Title, seed: Int)
   | delete(Who, Title)
   | work(Who, Goal, requests: u8)
   | crash(Who)
@@ -43,20 +44,6 @@ fn Audit.new(titles: [Text; 3], seed: Int, fault_rate: Int, lag: Ticks) -> Audit
   Audit { world, titles }
 }
 
-fn outcomes(notes: Notes) -> Map<Text, Outcome> {
-  Map.of(
-    notes.shown(),
-    ((title, view)) => (
-      copy title,
-      match view {
-        :plain(text) => Outcome.plain(text)
-        :merged(text, writers) => Outcome.merged(text, writers)
-        :conflict(wordings) => Outcome.conflict(Set.of(wordings.map(wording => copy wording.text)))
-      },
-    ),
-  )
-}
-
 fn stored_texts(notes: Notes) -> Texts {
   var texts: Texts = Set()
   for title, note in notes.by_title {
@@ -73,6 +60,10 @@ fn Audit.act(edit self, action: Action) {
     :write(who, title, text) => {
       @model.write(who.name, @titles[title], text)
       @run(:write(who.name, @titles[title], text))
+    }
+    :revise(who, title, seed) => {
+      var rng = random.new(seed)
+      @act(:write(who, title, revised(@model.shown_by(who.name).get(@titles[title]), edit rng)))
     }
     :delete(who, title) => {
       @model.delete(who.name, @titles[title])
@@ -317,6 +308,29 @@ test "the rules hold in long runs where compactions overlap" {
   for _ in 0..400 { audit.act(random_action(edit rng)) }
   audit.settle()
   expect audit.deletions >= 5
+}
+
+test "the rules hold in long runs where lines merge" {
+  set_time_limit(120s)
+  seed = each(0..6)
+  var rng = random.new(seed), merges = 0
+  var audit = Audit.new(["list", "plan", "idea"], seed, 0, 0)
+  for title in 0..3 { audit.act(:revise(:a, title, seed)) }
+  for who in Who.all { audit.complete(who.name, :sync) }
+  audit.run(:faults(each(0, 30)))
+  audit.run(:lag(Lag { least: 0, most: each(0, 20) }))
+  for _ in 0..400 {
+    audit.act(match random_action(edit rng) {
+      :write(who, title, _) => :revise(who, title, rng.below(1_000_000))
+      :delete(who, _) | :crash(who) if rng.below(4) > 0 => :work(who, :sync, 20)
+      other => other
+    })
+
+    merges += audit.model.shown_by("a").count((_, shown) => shown is :merged(_, _))
+  }
+
+  audit.settle()
+  expect audit.deletions >= 5 and merges >= 5
 }
 
 test "compaction keeps a title and a text of any size" {
