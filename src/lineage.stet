@@ -1,49 +1,56 @@
 // What's saved beside a text, so that it can merge: its fresh start, and which line is which. It
 // has nothing of old texts or removed lines, since a version's counts already say what it has seen.
+import ./counts { Counts }
 import ./lines { Line, LineId, Stamp }
 
-pub data Lineage {
-  start: Stamp,
-  authors: List<Text>,  // so that a long name isn't repeated for each line
-  marks: List<Mark>,    // one for each line of the text
-}
+// The marks are in the order of the text's lines, and a line has one for each of its `written_by`.
+// They own no memory, since every sync and compaction copies them.
+pub data Lineage { start: ShortStamp, marks: List<Mark> }
 
-// A line without its words.
-pub data Mark { added_by: ShortStamp, position: Int, written_by: List<ShortStamp> }
+pub data Mark { added_by: ShortStamp, position: Int, written_by: ShortStamp }
 
-// A stamp whose author is a position in `authors`.
+// A stamp whose author is a position among the sorted names in the version's counts, so that a long
+// name isn't repeated for each line.
 pub type ShortStamp = (Int, Int)
 
-pub fn Lineage.of(start: Stamp, marked: [Line]) -> Lineage {
-  var authors = List<Text>(), marks = List<Mark>()
+pub fn Lineage.of(start: Stamp, marked: [Line], seen: Counts) -> Lineage {
+  authors = authors_in(seen)
+  var marks = List<Mark>()
+  marks.reserve(marked.size)
   for line in marked {
-    added_by = shorten(line.id.added_by, edit authors)
-    written_by = line.written_by.map(stamp => shorten(stamp, edit authors))
-    marks.push(Mark { added_by, position: line.id.position, written_by })
+    added_by = shorten(line.id.added_by, authors)
+    for stamp in line.written_by {
+      marks.push(Mark { added_by, position: line.id.position, written_by: shorten(stamp, authors) })
+    }
   }
 
-  Lineage { start, authors, marks }
+  Lineage { start: shorten(start, authors), marks }
 }
 
-fn shorten(stamp: Stamp, edit authors: List<Text>) -> ShortStamp {
-  if authors.find(stamp.author) is some(at) { return (at, stamp.number) }
-  authors.push(stamp.author)
-  (authors.size - 1, stamp.number)
+// Here and in `lines`, the counts and the text are those that the lineage was saved with.
+pub fn Lineage.fresh_start(self, seen: Counts) -> Stamp { expand(@start, authors_in(seen)) }
+
+pub fn Lineage.lines(self, text: Str, seen: Counts) -> List<Line> {
+  (authors, words) = (authors_in(seen), lines.split(text))
+  var found = List<Line>()
+  for marks in @marks.chunks_by(mark => (mark.added_by, mark.position)) {
+    found.push(Line {
+      id: LineId { added_by: expand(marks[0].added_by, authors), position: marks[0].position },
+      words: words[found.size],
+      written_by: marks.map(mark => expand(mark.written_by, authors)),
+    })
+  }
+
+  found
 }
 
-// `text` is the one that this was saved beside.
-pub fn Lineage.lines(self, text: Str) -> List<Line> {
-  words = lines.split(text)
-  List.filled_by(words.size, at => {
-    mark = @marks[at]
-    Line {
-      id: LineId { added_by: @stamp(mark.added_by), position: mark.position },
-      words: words[at],
-      written_by: mark.written_by.map(short => @stamp(short)),
-    }
-  })
+fn authors_in(seen: Counts) -> List<Text> { seen.by_device.keys().sorted() }
+
+fn shorten(stamp: Stamp, authors: [Text]) -> ShortStamp {
+  at = authors.find(stamp.author) else panic("a version has seen each write that it names")
+  (at, stamp.number)
 }
 
-fn Lineage.stamp(self, short: ShortStamp) -> Stamp {
-  Stamp { author: @authors[short.0], number: short.1 }
+fn expand(short: ShortStamp, authors: [Text]) -> Stamp {
+  Stamp { author: authors[short.0], number: short.1 }
 }

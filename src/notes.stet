@@ -21,12 +21,12 @@ fn Version.stamp(self) -> Stamp { Stamp { author: @author, number: @seen.of(@aut
 
 // The fresh start that it goes back to.
 fn Version.start(self) -> Stamp {
-  if @lineage is some(known) { known.start } else { @stamp() }
+  if @lineage is some(known) { known.fresh_start(@seen) } else { @stamp() }
 }
 
 fn Version.lines(self) -> List<Line> {
   text = @text else return []
-  if @lineage is some(known) { known.lines(text) } else { lines.afresh(text, @stamp()) }
+  if @lineage is some(known) { known.lines(text, @seen) } else { lines.afresh(text, @stamp()) }
 }
 
 pub spec fn Version.replaces(self, other: Version) -> Bool {
@@ -278,7 +278,7 @@ fn Note.lineage_of(self, next: Version) -> Lineage? {
   if @versions.size > 1 and @versions.all(version => version.text == first.text) { return none }
   shown = if @versions.size == 1 { first.lines() } else { try merge_lines(@rivals()) }
   if shown.size > comparison.max_lines or lines.is_too_long(text) { return none }
-  Lineage.of(first.start(), lines.rewrite(shown, text, next.stamp()))
+  Lineage.of(first.start(), lines.rewrite(shown, text, next.stamp()), next.seen)
 }
 
 // In order of their authors' names, so that it makes no difference which arrived first.
