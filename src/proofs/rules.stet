@@ -120,10 +120,13 @@ pub proof fn only_what_was_seen_is_replaced(world: World, name: Text, index: Siz
 
   spec earlier = world.edits[index]
   spec device = world.devices[name]
-  claim device.next_edit(earlier.title, text).version.replaces(earlier.version)
-    == device.notes.has_seen(earlier.title, earlier.version)
+  claim if device.next_edit(earlier.title, text) returns next {
+    next.version.replaces(earlier.version) == device.notes.has_seen(earlier.title, earlier.version)
+  }
 
-  a_new_edit_fits(world.edits, device.notes, device.next_edit(earlier.title, text).version, earlier)
+  if device.next_edit(earlier.title, text) returns next {
+    a_new_edit_fits(world.edits, device.notes, next.version, earlier)
+  }
 }
 
 // Rule 6. Once every device has sent its edits, one that has read their files has exactly the
