@@ -1,7 +1,7 @@
 // What's saved beside a text, so that it can merge: its fresh start, and which line is which. It
 // has nothing of old texts or removed lines, since a version's counts already say what it has seen.
 import ./counts { Counts }
-import ./lines { Line, LineId, Stamp }
+import ./lines { Line, LineId, Stamp, is_line_of }
 
 // The marks are in the order of the text's lines, and a line has one for each of its `written_by`.
 // They own no memory, since every sync and compaction copies them.
@@ -31,6 +31,8 @@ pub fn Lineage.of(start: Stamp, marked: [Line], seen: Counts) -> Lineage {
 pub fn Lineage.fresh_start(self, seen: Counts) -> Stamp { expand(@start, authors_in(seen)) }
 
 pub fn Lineage.lines(self, text: Str, seen: Counts) -> List<Line> {
+  claim every line in result { is_line_of(line.words, text) }
+
   (authors, words) = (authors_in(seen), lines.split(text))
   var found = List<Line>()
   for marks in @marks.chunks_by(mark => (mark.added_by, mark.position)) {

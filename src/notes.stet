@@ -5,7 +5,7 @@ part proofs/copies
 import ./comparison
 import ./counts { Counts, is_at_least }
 import ./lineage { Lineage }
-import ./lines { Line, Stamp }
+import ./lines { Line, Stamp, is_line_of }
 import ./merging { Rival }
 
 // What one edit made of a note. A deletion is a version too, so that a note can only go away
@@ -24,7 +24,13 @@ fn Version.start(self) -> Stamp {
   if @lineage is some(known) { known.fresh_start(@seen) } else { @stamp() }
 }
 
+spec fn Version.has_line(self, words: Text) -> Bool {
+  @text is some(text) and is_line_of(words, text)
+}
+
 fn Version.lines(self) -> List<Line> {
+  claim every line in result { @has_line(line.words) }
+
   text = @text else return []
   if @lineage is some(known) { known.lines(text, @seen) } else { lines.afresh(text, @stamp()) }
 }
@@ -288,6 +294,12 @@ fn Note.rivals(self) -> List<Version> {
 
 // Returns none for a conflict.
 fn merge_lines(rivals: [Version]) -> List<Line>? {
+  claim if result is some(merged) {
+    every line in merged {
+      any rival in rivals { rival.has_line(line.words) }
+    }
+  }
+
   if rivals.any(rival => rival.start() != rivals[0].start()) { return none }
   merging.merge(rivals.map(rival => Rival(rival.seen, rival.lines())))
 }
@@ -339,23 +351,39 @@ pub fn Notes.wordings(self, title: Str) -> List<Wording> {
 
 // Returns none if the note is deleted or unknown.
 pub fn Notes.view(self, title: Str) -> View? {
+  claim (result is not none) == @shows(title)
+  claim if result is some(view) { @appears_as(title, view) }
+  claim if result is some(view) { view is :plain(_) or @has_texts_that_differ(title) }
+
   wordings = @wordings(title)
   if wordings.is_empty() { return none }
   if wordings is [only] { return :plain(only.text) }
+  prove @has_text(title, wordings[0].text) and @has_text(title, wordings[1].text)
   rivals = @by_title[title].rivals()
   merged = merge_lines(rivals) else return :conflict(wordings)
   :merged(lines.text_of(merged), rivals.map(rival => copy rival.author))
 }
 
-// The view has just the note's texts, or else what they merge to.
+// The view has just the note's texts, or else what they merge to, which is made of their own lines.
 pub spec fn Notes.appears_as(self, title: Text, view: View) -> Bool {
   match view {
     :plain(only) => every text: Text { (text == only) == @has_text(title, text) }
     :merged(text, _) => @by_title.get(title) is some(note)
       and merge_lines(note.rivals()) is some(merged)
       and text == lines.text_of(merged)
+      and every line in merged {
+        any held in note.versions { held.has_line(line.words) }
+      }
     :conflict(wordings) => every text: Text {
       wordings.any(wording => wording.text == text) == @has_text(title, text)
+    }
+  }
+}
+
+pub spec fn Notes.has_texts_that_differ(self, title: Text) -> Bool {
+  any first: Text {
+    any second: Text {
+      first != second and @has_text(title, first) and @has_text(title, second)
     }
   }
 }
@@ -372,6 +400,9 @@ pub fn Notes.shown(self) -> List<(Text, View)> {
   }
 
   claim every entry in result { @appears_as(entry.0, entry.1) }
+
+  // A lone text, or identical rivals, are never shown as a merge or a conflict.
+  claim every entry in result { entry.1 is :plain(_) or @has_texts_that_differ(entry.0) }
 
   // A deleted note isn't shown at all.
   claim every entry in result { @shows(entry.0) }
