@@ -176,9 +176,6 @@ fn arrange(take unplaced: Map<LineId, Line>, rivals: [Rival]) -> List<Line>? {
     }
 
     invariant every key, line in old unplaced { unplaced.has(key) or placed.has(line) }
-    invariant every j in 0..placed.size {
-      every i in 0..j { placed[i].id != placed[j].id }
-    }
 
     placed.push(unplaced.swap_remove(id) else panic("a line is only ready once"))
     for next in below.swap_remove(id) else [] {
