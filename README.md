@@ -75,6 +75,23 @@ texts are JSON strings, with escapes for control characters and marks that chang
 With `--no-sizes`, storage is reported as `storage: 3 files`, and each file by its path, followed by
 `, damaged` if it is. A download that has contents, whole or not, is traced as `-> found`.
 
+## Merging
+Texts of a note that were written without seeing each other are *rivals*. They merge line by line,
+and the report names their writers.
+
+      "list" = "oat milk\n6 eggs" (merged from laptop, phone)
+
+- **A write** is compared with the text that its device shows, and keeps as many lines as it can.
+  Around those it changes lines from the top, and removes or adds the rest.
+- **It starts afresh** instead if the device shows no such note, a conflict, a text that survived a
+  deletion or identical rivals, or if either text has over 2,000 lines.
+- **A merge** applies each rival's additions, changes and removals. A changed line survives a removal
+  that didn't see the change. Nothing is sent for a merge, and the next write replaces all its rivals.
+- **A conflict** shows the rivals' whole texts. There's one if they've changed a line to different
+  words, if they go back to different fresh starts, or if no order of the lines fits them all.
+
+NOTES.md says how ties are settled. Files that were written before notes could merge still open.
+
 ## How it works
 - **A sync** lists the files, reads the new ones, puts the device's edits in its next numbered change
   file, and reads that back. A deletion is an edit like any other.
@@ -89,10 +106,15 @@ With `--no-sizes`, storage is reported as `storage: 3 files`, and each file by i
 - **A snapshot supersedes** the change files that it covers, and any snapshot that covers only a part
   of those. Of two that cover the same, the later generation wins, and then the later author's name.
   Two that each have something of their own both stay, until a later one covers both.
+- **Each line is saved with** the write that added it and those that gave it its words. If a rival has
+  seen such a write and doesn't have it, the line has since been changed or removed. So a merge needs
+  no old texts or removed lines, and none are kept.
 
 src/device.stet has the rules that a device follows, and does no input or output. src/names.stet and
-src/compaction.stet decide what may be deleted, and src/notes.stet merges notes. The simulation is in
-src/storage.stet, src/network.stet and src/world.stet.
+src/compaction.stet decide what may be deleted, and src/notes.stet which edits replace which.
+src/comparison.stet and src/lines.stet work out what a write does, src/lineage.stet saves that, and
+src/merging.stet merges rivals. The simulation is in src/storage.stet, src/network.stet and
+src/world.stet.
 
 ## What's proved
 ### For every run
@@ -128,13 +150,18 @@ src/proofs/tracing.stet show that every step keeps the devices and storage in ag
 - Unless the request fails, each listing or download of a listed file brings a sync nearer the end of
   its reading, even if the file is gone or damaged. When it gets there, its next request puts a change
   file, unless it has no edits to send.
-- A merge keeps each text that was held, and each that comes in, unless it has an edit whose counts
-  say that it had seen it. It never makes up or alters a text, and a device never keeps one beside its
-  replacement.
+- Taking in a file's notes keeps each text that was held, and each that comes in, unless there's an
+  edit whose counts say that it had seen it. That never makes up or alters a text, and a device never
+  keeps one beside its replacement.
 - A write leaves the note with just that text, a deletion leaves it with none, and neither changes
   another note.
-- The list of notes that a report is made from has each text that the device holds, under its own
-  title, and nothing else.
+- The list of notes that a report is made from has each note that the device holds a text of, and no
+  other. It has exactly that note's whole texts or, only if they differ, their merge.
+- Each line of a merged text is a line of one of the note's texts, unaltered.
+- A merge shows an addition or a change just if some rival has it, and so does each rival that has seen
+  it. It shows no line twice. Both go by the marks that say which line is which and who wrote it.
+- A write that's compared leaves each of its lines exactly as it was, or marks it as its own. That it
+  pairs the right old and new lines, and that the marks read back as they were saved, is only tested.
 - Different files have different paths. Notes that are written to a file read back exactly the same.
 - A file that was cut short never decodes.
 
@@ -145,10 +172,15 @@ loses it. Their crash loses only the job under way. Two things are checked at ru
 script's reader has refused them already: a device's name has to fit in a path, and mustn't be taken.
 
 `stet prove` also lists as assumed that the proofs' record can be worked out. For that it repeats two
-things that a device has just done: decoding a reply, and making an edit.
+things that a device has just done: decoding a reply, and making an edit. In the same way, the claims
+on a report's notes repeat the merge that was just made for it.
 
 ## What's only tested
 - That a file whose bytes were altered is refused.
+- The rest of merging: which lines a write keeps, when it starts afresh, the order of a merge's lines,
+  its writers, and that rivals conflict only when they have to.
+- That no line is lost over a whole run, and that devices with the same edits show the same merged text.
+- That old texts and removed lines don't pile up, and that old files still open.
 - The rest of a sync's progress: paths read back as names, uploads arrive, whole files get read, and
   so all devices end up with the same notes. Also that a compaction clears out what it can.
 - That a sync doesn't list again when it has no need to.
@@ -157,6 +189,9 @@ things that a device has just done: decoding a reply, and making an edit.
 
 src/world.tests makes random runs of three devices, with any titles and texts. After every request, it
 compares the devices and storage with src/model.tests, which shares no code with the program. That
-includes each device's missing files, and just when a sync lists again.
+includes each device's missing files, just when a sync lists again, and each merge, which
+src/line_model.tests works out from all the edits behind it. src/notes.tests compares merges with that
+model too, on up to five devices whose edits arrive out of order.
 src/device.tests tries every order of two compactions' requests, from their snapshots' puts onward,
-and test/large.sh runs 100,000 edits.
+and test/large.sh runs 100,000 edits. test/pileup.sh measures storage after 10,000 writes to one note,
+and test/long_notes.sh merges twenty rivals of 2,000 lines.
