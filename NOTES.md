@@ -20,6 +20,9 @@ None.
 10. A merge shows only lines that its rivals have, unaltered, and none of them twice.
 11. Devices that have the same edits show the same text, in whatever order those arrived and whatever
     has been compacted.
+12. Once storage behaves and every edit is sent, one compaction leaves at most one file.
+13. If storage goes on behaving and nobody edits after that, further compactions upload nothing, on
+    any device.
 
 ## Other rules
 - Texts of a note that were written without seeing each other are rivals, until someone who has seen
@@ -45,8 +48,9 @@ None.
   in a note of at most 20 lines of 20 bytes, a calm compaction leaves under 5,000 bytes.
 - A crash loses the sync or compaction that was under way, and nothing else. A device is taken to save
   its own data in one piece after each edit and before each request.
-- A snapshot is "verified" once the device that wrote it has read it back from storage, whole, and
-  found exactly the notes that it meant to write.
+- A snapshot is "verified" for a device once that device has downloaded it whole, and found exactly
+  the notes that it has from the same change files. It makes no difference who wrote it, or in what
+  order a note's rivals are stored. The device remembers that, even after a crash.
 - Storage loses no file by itself. An upload may be cut short, but a file that arrived whole stays
   until it's deleted.
 - A job gives up after five setbacks in a row, each a failed request or an upload that didn't read
@@ -57,7 +61,13 @@ None.
 - A device has one job at a time. Starting another first finishes the one that's paused.
 - Change files beyond a gap are read and shown at once, but no snapshot covers them until it's filled.
 - An edit that's made after a compaction's sync isn't in its snapshot, and waits for the next sync.
-- A compaction always writes a new snapshot, unless it would cover no change file.
+- A compaction reuses a snapshot in its sync's last listing that covers exactly the change files that
+  a new one would. Of several it takes the latest generation, and then the author whose name sorts
+  last, by ASCII. If there's none it writes its own, unless that would cover no change file.
+- A snapshot has to be verified before it's reused (rule 1). So a device downloads one that it hasn't
+  yet had whole, even if it has all its changes from other files, or wrote it itself.
+- If that download is gone, damaged or has other notes, the compaction writes its own snapshot. It
+  doesn't try the next best one, which couldn't clear out the damaged one (rule 12).
 - A damaged file is deleted by the same rule as a whole one. One that a lagging listing left out, or
   that a late put brought back, stays until the next compaction.
 - A file whose name no device would write is never read or deleted.
