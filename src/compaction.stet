@@ -1,20 +1,22 @@
 // When a device may delete a file. Only this module can make a Verified or a Clearing, and a device
 // only deletes what a Clearing gives it.
-import ./files
 import ./history { History }
 import ./names { Name, SnapshotName }
+import ./notes { Notes }
 
 // A snapshot that has been read back from storage, and found to hold all that its name says.
 pub type Verified { pub readonly name: SnapshotName }
 
-// `contents` is what storage returned for this name.
-pub fn verify(name: SnapshotName, contents: [u8], history: History) -> Verified? {
+// `found` is what storage's file of this name holds. Any device may have written it.
+pub fn verify(name: SnapshotName, found: Notes, history: History) -> Verified? {
   claim (result is not none)
-    == (name.covers == history.covers and files.decode(:snapshot(name), contents) == history.notes)
+    == (name.covers == history.covers
+      and found.is_within(history.notes)
+      and history.notes.is_within(found))
   claim if result is some(verified) { verified.name == name }
 
   if name.covers != history.covers { return none }
-  if files.decode(:snapshot(name), contents) != history.notes { return none }
+  if not (found.is_within(history.notes) and history.notes.is_within(found)) { return none }
   Verified { name }
 }
 

@@ -341,7 +341,8 @@ fn Device.put_snapshot(edit self) -> Stage {
 
 fn Device.check_snapshot(edit self, name: SnapshotName, reply: Reply) -> Next {
   :contents(contents) = reply else return :setback(@put_snapshot())
-  snapshot = compaction.verify(name, contents, @history) else return :setback(@put_snapshot())
+  found = files.decode(:snapshot(name), contents) else return :setback(@put_snapshot())
+  snapshot = compaction.verify(name, found, @history) else return :setback(@put_snapshot())
   :advance(:listing_again(snapshot))
 }
 

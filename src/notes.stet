@@ -75,6 +75,18 @@ pub spec fn Notes.has_copy(self, title: Text, version: Version) -> Bool {
   @by_title.get(title) is some(note) and note.has_copy(version)
 }
 
+// Each version of each note is in the other too. Unlike `==`, this ignores the order of a note's
+// versions, which is the order in which they reached a device.
+pub fn Notes.is_within(self, other: Notes) -> Bool {
+  claim result == every title, note in @by_title {
+    every version in note.versions { other.has_copy(title, version) }
+  }
+
+  @by_title.all((title, note) => note.versions.all(version => {
+    other.by_title.get(title) is some(theirs) and theirs.versions.has(version)
+  }))
+}
+
 // Both have the same versions of every note.
 pub spec fn Notes.matches(self, other: Notes) -> Bool {
   every title: Text {
