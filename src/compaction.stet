@@ -1,5 +1,6 @@
 // When a device may delete a file. Only this module can make a Verified or a Clearing, and a device
 // only deletes what a Clearing gives it.
+import ./counts { Counts }
 import ./history { History }
 import ./names { Name, SnapshotName }
 import ./notes { Notes }
@@ -18,6 +19,19 @@ pub fn verify(name: SnapshotName, found: Notes, history: History) -> Verified? {
   if name.covers != history.covers { return none }
   if not (found.is_within(history.notes) and history.notes.is_within(found)) { return none }
   Verified { name }
+}
+
+// The listed snapshot that can stand in for a new one of these change files, if it proves whole.
+pub fn reusable(listed: [Name], covers: Counts) -> SnapshotName? {
+  var best: SnapshotName? = none
+  for file in listed {
+    :snapshot(snapshot) = file else continue
+    if snapshot.covers != covers { continue }
+    if best is some(rival) and not snapshot.outranks(rival) { continue }
+    best = snapshot
+  }
+
+  best
 }
 
 // The files that are still to be deleted on the strength of one snapshot.

@@ -37,3 +37,25 @@ test "a snapshot isn't verified by the notes of other change files" {
   name = snapshot(each("snapshots/b/1/a=1", "snapshots/b/1/a=1,b=2"))
   expect verify(name, rivals([("a", "x"), ("b", "y")]), history_of_two_rivals()) is none
 }
+
+fn reused(paths: [Str]) -> Text? {
+  listed = paths.filter_map(path => names.parse(path))
+  reusable(listed, history_of_two_rivals().covers).map(name => Name.snapshot(name).path())
+}
+
+test "only a snapshot of exactly the same change files is reused" {
+  expect reused([]) is none
+  others: List<Str> = ["changes/a/1/try-1", "snapshots/z/9/a=1", "snapshots/z/9/a=2,b=1"]
+  expect reused(others) is none
+  expect reused(others + ["snapshots/a/1/a=1,b=1"]) == "snapshots/a/1/a=1,b=1"
+}
+
+test "the latest generation is reused, and then the last author, in any order of listing" {
+  (winner, loser) = each(
+    ("snapshots/a/10/a=1,b=1", "snapshots/b/9/a=1,b=1"),
+    ("snapshots/b/1/a=1,b=1", "snapshots/a/1/a=1,b=1"),
+    ("snapshots/a-2/1/a=1,b=1", "snapshots/a/1/a=1,b=1"),
+    ("snapshots/a/1/a=1,b=1", "snapshots/B/1/a=1,b=1"),
+  )
+  expect reused([winner, loser]) == winner and reused([loser, winner]) == winner
+}

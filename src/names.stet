@@ -123,7 +123,7 @@ pub fn SnapshotName.supersedes(self, file: Name) -> Bool {
   }
 }
 
-fn SnapshotName.outranks(self, other: SnapshotName) -> Bool {
+pub fn SnapshotName.outranks(self, other: SnapshotName) -> Bool {
   @generation > other.generation or (@generation == other.generation and @author > other.author)
 }
 
