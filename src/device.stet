@@ -2,8 +2,8 @@
 // it wants to ask of storage next, and `receive` gives it the reply.
 //
 // A sync lists the files and downloads those that are new, and repeats that if one that it needs
-// was gone or damaged. Then it uploads the device's own edits. A compaction syncs, puts a snapshot,
-// reads it back, lists again and deletes what it supersedes.
+// was gone or damaged. Then it uploads the device's own edits. A compaction syncs, puts a snapshot
+// unless one like it was listed, verifies it, lists again and deletes what it supersedes.
 part proofs/authorship, proofs/reading, proofs/steps
 
 import ./compaction { Clearing, Verified }
@@ -31,7 +31,8 @@ pub type Device {
   history: History = History.new(),
   drafts: Notes = Notes {},  // edits that aren't in a change file yet
   outgoing: Outgoing? = none,
-  generation: Size = 0,  // the highest of any snapshot that was listed or put here
+  generation: Size = 0,         // the highest of any snapshot that was listed or put here
+  intact: List<Verified> = [],  // the snapshots that it needn't download again to reuse
   pub readonly activity: Activity = :idle,
   listings: ProofOnly<List<Reply>> = proof_only([]),  // those that its latest sync has had
 }
@@ -50,14 +51,20 @@ pub table Goal | noun: Str {
   compact      | "compaction"
 }
 
-pub type Job { pub readonly goal: Goal, stage: Stage, setbacks: Int }
+pub type Job {
+  pub readonly goal: Goal,
+  stage: Stage,
+  setbacks: Int,
+  listed: List<Text>,  // the paths in a compaction's latest listing
+}
 
 type Stage =
   | listing(pass_number: Int)
   | downloading(Downloads, Pass)
   | putting(Name, contents: List<u8>)
   | checking_changes(ChangesName)
-  | checking_snapshot(SnapshotName)
+  | checking_snapshot(SnapshotName)  // that this job has put
+  | checking_listed(SnapshotName)    // that it means to reuse
   | listing_again(Verified)
   | clearing(Clearing)
 
@@ -141,7 +148,7 @@ pub fn Device.unsent(self) -> List<Text> {
 pub fn Device.start(edit self, goal: Goal) {
   require not @is_busy()
 
-  @activity = :busy(Job { goal, stage: :listing(1), setbacks: 0 })
+  @activity = :busy(Job { goal, stage: :listing(1), setbacks: 0, listed: [] })
   @listings = proof_only([])
 }
 
@@ -167,7 +174,7 @@ pub fn Device.request(self) -> Request? {
     :downloading(queue, _) => :get(queue[queue.size - 1].path())
     :putting(name, contents) => :put(name.path(), contents)
     :checking_changes(file) => :get(Name.changes(file).path())
-    :checking_snapshot(file) => :get(Name.snapshot(file).path())
+    :checking_snapshot(file) | :checking_listed(file) => :get(Name.snapshot(file).path())
     :clearing(clearing) => :delete(clearing.next_file().path())
   }
 }
@@ -199,14 +206,16 @@ pub fn Device.receive(edit self, reply: Reply) {
   }
 
   :busy(job) = replace(edit @activity, :idle) else panic("the device is busy")
-  Job { goal, stage, setbacks } = take job
+  Job { goal, stage, setbacks, listed: earlier } = take job
+  var listed = earlier
+  if goal is :compact and reply is :listing(paths) { listed = paths }
   @activity = match @after(stage, reply) {
-    :advance(next) => :busy(Job { goal, stage: next, setbacks: 0 })
-    :carry_on(next) => :busy(Job { goal, stage: next, setbacks })
+    :advance(next) => :busy(Job { goal, stage: next, setbacks: 0, listed })
+    :carry_on(next) => :busy(Job { goal, stage: next, setbacks, listed })
     :setback(_) if setbacks + 1 >= patience => :gave_up(goal)
-    :setback(next) => :busy(Job { goal, stage: next, setbacks: setbacks + 1 })
+    :setback(next) => :busy(Job { goal, stage: next, setbacks: setbacks + 1, listed })
     :synced if goal is :compact and not @history.covers.by_device.is_empty() =>
-      :busy(Job { goal, stage: @put_snapshot(), setbacks: 0 })
+      :busy(Job { goal, stage: @reuse_or_put_snapshot(listed), setbacks: 0, listed })
     :synced | :finish => :idle
   }
 }
@@ -242,7 +251,16 @@ fn Device.after(edit self, take stage: Stage, reply: Reply) -> Next {
     } else {
       :setback(@put_changes())
     }
-    :checking_snapshot(file) => @check_snapshot(file, reply)
+    :checking_snapshot(file) => if @check_snapshot(file, reply) is some(snapshot) {
+      :advance(:listing_again(snapshot))
+    } else {
+      :setback(@put_snapshot())
+    }
+    :checking_listed(file) => if @check_snapshot(file, reply) is some(snapshot) {
+      :advance(:listing_again(snapshot))
+    } else {
+      :advance(@put_snapshot())  // A listed file that's gone or damaged isn't a setback.
+    }
     :listing_again(snapshot) => clear(Clearing.plan(snapshot, @read_listing(reply)))
     :clearing(clearing) => clear(clearing.rest())
   }
@@ -302,6 +320,7 @@ fn Device.read(edit self, name: Name, reply: Reply) -> Bool {
   notes = files.decode(name, contents) else return false
   @notes.merge(notes)
   @history.take_in(name, notes)
+  if name is :snapshot(file) { _ = @verify(file, notes) }
   if @outgoing is some(outgoing) and outgoing.number <= @history.covers.of(@name) {
     @outgoing = none
   }
@@ -328,6 +347,14 @@ fn Device.put_changes(edit self) -> Stage {
   :putting(name, files.encode(name, outgoing.notes))
 }
 
+// A name doesn't show that its file is whole, so nothing is deleted on the strength of that alone.
+fn Device.reuse_or_put_snapshot(edit self, paths: [Text]) -> Stage {
+  listed = paths.filter_map(path => names.parse(path))
+  name = compaction.reusable(listed, @history.covers) else return @put_snapshot()
+  known = @intact.first_where(snapshot => snapshot.name == name) else return :checking_listed(name)
+  :listing_again(known)
+}
+
 // A new generation gives the snapshot a new name, and lets it replace a damaged one that covers the
 // same changes.
 fn Device.put_snapshot(edit self) -> Stage {
@@ -339,11 +366,18 @@ fn Device.put_snapshot(edit self) -> Stage {
   :putting(name, files.encode(name, @history.notes))
 }
 
-fn Device.check_snapshot(edit self, name: SnapshotName, reply: Reply) -> Next {
-  :contents(contents) = reply else return :setback(@put_snapshot())
-  found = files.decode(:snapshot(name), contents) else return :setback(@put_snapshot())
-  snapshot = compaction.verify(name, found, @history) else return :setback(@put_snapshot())
-  :advance(:listing_again(snapshot))
+fn Device.check_snapshot(edit self, name: SnapshotName, reply: Reply) -> Verified? {
+  :contents(contents) = reply else return none
+  @verify(name, try files.decode(:snapshot(name), contents))
+}
+
+// Remembers a snapshot that passes. The history only grows, so any that cover less are of no more
+// use.
+fn Device.verify(edit self, name: SnapshotName, found: Notes) -> Verified? {
+  snapshot = try compaction.verify(name, found, @history)
+  @intact.retain(earlier => earlier.name.covers == name.covers)
+  @intact.push(snapshot)
+  snapshot
 }
 
 fn clear(take clearing: Clearing?) -> Next {

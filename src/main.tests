@@ -82,24 +82,21 @@ test "a trace shows each request, with what went wrong" with scenarios {
       snapshots/phone/1/phone=1: 89 bytes
     network: 1 request still to arrive
     7: phone list -> 2 files
-    8: phone put snapshots/phone/2/phone=1 -> done
-    9: phone get snapshots/phone/2/phone=1 -> 89 bytes
-    10: phone list -> 3 files
-    11: phone delete changes/phone/1/try-1 -> done
-    12: phone delete snapshots/phone/1/phone=1 -> done
+    8: phone list -> 2 files
+    9: phone delete changes/phone/1/try-1 -> done
     22: phone put changes/phone/1/try-1 arrives late
-    == report at tick 32
+    == report at tick 29
     phone: 1 note
       "list" = "milk"
       missing files: none
-    storage: 2 files, 173 bytes (peak 262 bytes)
+    storage: 2 files, 173 bytes (peak 173 bytes)
       changes/phone/1/try-1: 84 bytes
-      snapshots/phone/2/phone=1: 89 bytes
+      snapshots/phone/1/phone=1: 89 bytes
     """
   with_tool(() => expect_output("--trace", script, output))
 }
 
-test "a sync lists again for a snapshot that was replaced under it" with scenarios {
+test "a snapshot that's reused stays for a sync that has listed it" with scenarios {
   script = """
     devices phone tablet
     write phone list milk
@@ -119,6 +116,45 @@ test "a sync lists again for a snapshot that was replaced under it" with scenari
     7: phone delete changes/phone/1/try-1 -> done
     8: tablet list -> 1 file
     9: phone list -> 1 file
+    10: phone list -> 1 file
+    11: tablet get snapshots/phone/1/phone=1 -> found
+    == report at tick 11
+    phone: 1 note
+      "list" = "milk"
+      missing files: none
+    tablet: 1 note
+      "list" = "milk"
+      missing files: none
+    storage: 1 file
+      snapshots/phone/1/phone=1
+    """
+  with_tool(() => expect_output("--trace --no-sizes", script, output))
+}
+
+test "a sync lists again for a snapshot that was replaced under it" with scenarios {
+  script = """
+    devices phone tablet
+    write phone list milk
+    compact phone
+    start sync tablet
+    step tablet
+    hide snapshots
+    start compact phone
+    step phone
+    unhide
+    finish phone
+    finish tablet
+    """
+  output = """
+    1: phone list -> 0 files
+    2: phone put changes/phone/1/try-1 -> done
+    3: phone get changes/phone/1/try-1 -> found
+    4: phone put snapshots/phone/1/phone=1 -> done
+    5: phone get snapshots/phone/1/phone=1 -> found
+    6: phone list -> 2 files
+    7: phone delete changes/phone/1/try-1 -> done
+    8: tablet list -> 1 file
+    9: phone list -> 0 files
     10: phone put snapshots/phone/2/phone=1 -> done
     11: phone get snapshots/phone/2/phone=1 -> found
     12: phone list -> 2 files
@@ -167,11 +203,8 @@ test "a compaction's sync tries again too, and a failed listing isn't one of its
     12: tablet get snapshots/phone/1/phone=1 -> found [tear]
     13: tablet list -> 1 file
     14: tablet get snapshots/phone/1/phone=1 -> found
-    15: tablet put snapshots/tablet/2/phone=1 -> done
-    16: tablet get snapshots/tablet/2/phone=1 -> found
-    17: tablet list -> 2 files
-    18: tablet delete snapshots/phone/1/phone=1 -> done
-    == report at tick 18
+    15: tablet list -> 1 file
+    == report at tick 15
     phone: 1 note
       "list" = "milk"
       missing files: none
@@ -179,7 +212,7 @@ test "a compaction's sync tries again too, and a failed listing isn't one of its
       "list" = "milk"
       missing files: none
     storage: 1 file
-      snapshots/tablet/2/phone=1
+      snapshots/phone/1/phone=1
     """
   with_tool(() => expect_output("--trace --no-sizes", script, output))
 }

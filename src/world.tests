@@ -2,7 +2,7 @@
 // from model.tests, and not from the devices' merge or their rule for which file supersedes which.
 import random
 import ./files
-import ./model { ChangeFile, Model, Texts }
+import ./model { ChangeFile, Model, Snapshot, Texts }
 import ./names { Name }
 import ./network { Fault, Lag, Mishap }
 import ./notes { Notes }
@@ -33,6 +33,7 @@ type Audit {
   uploads: Map<Text, List<u8>> = Map(),  // what the devices meant to put
   ever_stored: Map<Text, List<u8>> = Map(),
   change_files: Map<ChangeFile, Notes> = Map(),  // each that has ever been in storage, whole
+  syncing: Map<Text, Goal> = Map(),              // the jobs whose sync isn't over
   deletions: Int = 0,
 }
 
@@ -87,6 +88,7 @@ fn Audit.act(edit self, action: Action) {
 
 fn Audit.start(edit self, device: Str, goal: Goal) {
   @model.start_reading(device)
+  @syncing[device] = goal
   @run(:start(goal, [device]))
 }
 
@@ -96,18 +98,31 @@ fn Audit.step(edit self, device: Str) {
   reply = @coming_reply(device, request)
   if reply is :listing(paths) {
     @model.list(device, paths.flat_map(path => change_files_in(named(path))))
+    @model.list_snapshots(device, paths.filter_map(path => snapshot_at(path)))
   } else if request is :get(path) and reply == :contents(@uploads[path]) {
     @model.download(device, change_files_in(named(path)))
+    @model.get_whole(device, path)
   } else if request is :get(path) and reply is not :failed {
     @model.lose(device, change_files_in(named(path)))
   }
 
   @run(:step(device, 1))
   if @model.is_reading(device) { @check_reading(device, request, reply) }
+  has_synced = not @model.is_reading(device) and @world.devices[device].unsent().is_empty()
+  if has_synced and @syncing.swap_remove(device) is some(goal) { @check_after_sync(device, goal) }
   if @world.devices[device].request() is some(:put(path, contents)) {
     // No name is used twice.
     expect @uploads.put(path, contents) is none
     if named(path) is :changes(file) { @model.upload((copy file.author, Int(file.number))) }
+    if snapshot_at(path) is some(own) { @model.meet_generation(device, own.generation) }
+  }
+
+  // A job that gives up on its snapshot has already named the next try, which it never puts.
+  if @world.devices[device].activity is :gave_up(_)
+      and reply is not :failed
+      and request is :get(path)
+      and snapshot_at(path) is some(own) {
+    @model.meet_generation(device, own.generation + 1)
   }
 }
 
@@ -117,11 +132,12 @@ fn Audit.check_reading(edit self, name: Str, request: Request, reply: Reply) {
   next = device.request()
   if reply is :failed {
     expect next == request or device.activity is :gave_up(_)
-  } else if next is some(:list) {
-    expect @model.lists_again(name)
-  } else if next is not some(:get(_)) {
-    expect not @model.lists_again(name)
-
+  } else if next is some(:get(path))
+      and not @model.has_downloaded(name, change_files_in(named(path))) {
+    return
+  } else if @model.lists_again(name) {
+    expect next is some(:list)
+  } else {
     // Rule 7: it has read its last listing's files, or had three listings.
     expect @model.may_stop_reading(name)
 
@@ -130,6 +146,21 @@ fn Audit.check_reading(edit self, name: Str, request: Request, reply: Reply) {
     expect device.unsent().is_empty()
       or (next is some(:put(path, _)) and named(path) is :changes(_))
     @model.stop_reading(name)
+  }
+}
+
+// Checks that a compaction uploads a snapshot just if its sync's last listing had none to reuse.
+fn Audit.check_after_sync(self, name: Str, goal: Goal) {
+  next = @world.devices[name].request()
+  if goal is :sync or @model.coverable(name).is_empty() {
+    expect next is none
+  } else if @model.reused_by(name) is some(path) {
+    expect next == if @model.has_had_whole(name, path) { Request.list } else { Request.get(path) }
+  } else {
+    expect next is some(:put(path, _))
+      and snapshot_at(path) is some(own)
+      and own.files == @model.coverable(name)
+      and own.generation == @model.generation_of(name) + 1
   }
 }
 
@@ -177,6 +208,13 @@ fn change_files_in(name: Name) -> List<ChangeFile> {
     :snapshot(file) => file.covers.in_order()
       .flat_map(((author, count)) => { List.filled_by(count, index => (copy author, index + 1)) })
   }
+}
+
+fn snapshot_at(path: Str) -> Snapshot? {
+  name = named(path)
+  :snapshot(file) = name else return none
+  covered = Set.of(change_files_in(name))
+  Snapshot { path, author: file.author, generation: file.generation, files: covered }
 }
 
 fn Audit.check_storage(edit self, paths_before: [Text]) {
@@ -234,8 +272,13 @@ fn Audit.settle(edit self) {
     expect device.missing().is_empty() and device.unsent().is_empty()
   }
 
-  // One compaction clears out all the rest, even what was damaged or came back.
+  // Rule 12: one compaction clears out all the rest, even what was damaged or came back.
   expect @world.network.storage.files.size == if @model.has_edits() { 1 } else { 0 }
+
+  // Rule 13: further compactions upload nothing.
+  (uploads, stored) = (@uploads.size, copy @world.network.storage.files)
+  for name in @world.devices.keys() { @complete(name, :compact) }
+  expect @uploads.size == uploads and @world.network.storage.files == stored
 }
 
 test "the rules hold in any short script" (
@@ -340,5 +383,5 @@ test "compaction keeps a title and a text of any size" {
   audit.act(:write(:a, 1, "t".repeat(size)))
   audit.complete("a", :compact)
   audit.settle()
-  expect audit.model.live().size == 2 and audit.deletions == 2
+  expect audit.model.live().size == 2 and audit.deletions == 1
 }
