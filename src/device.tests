@@ -278,6 +278,130 @@ test "a file that isn't ours is left alone" {
   expect network.paths() == ["holiday.jpg", "snapshots/phone/1/phone=1"]
 }
 
+// Runs a compaction, and returns what kinds of request that took.
+fn Device.compaction_operations(edit self, edit network: Network) -> List<Operation> {
+  @start(:compact)
+  @remaining_operations(edit network)
+}
+
+// Has a device that's up to date put a snapshot, and crash before it reads that back.
+fn Device.abandon_snapshot(edit self, edit network: Network) {
+  network.hide("snapshots")
+  @start(:compact)
+  for _ in 0..2 { @step(edit network) }
+  @crash()
+  network.unhide()
+}
+
+test "a snapshot is downloaded once before it's reused, even by its writer" {
+  var network = Network.new(1), laptop = Device.new("laptop")
+  var phone = phone_with(["a"], edit network)
+  laptop.run(:sync, edit network)
+  phone.abandon_snapshot(edit network)
+  var device = each(phone, laptop)
+  expect device.compaction_operations(edit network) == [:list, :get, :list, :delete]
+  expect device.compaction_operations(edit network) == [:list, :list]
+  expect network.paths() == ["snapshots/phone/1/phone=1"]
+}
+
+test "a snapshot that's torn or gone isn't reused, and nothing is deleted for it" {
+  var network = Network.new(1), laptop = Device.new("laptop")
+  var phone = phone_with(["a"], edit network)
+  laptop.run(:sync, edit network)
+  is_torn = each(true, false)
+  if is_torn { network.fail_next("phone", :put, :tear) }
+  phone.abandon_snapshot(edit network)
+  var device = each(phone, laptop)
+  device.start(:compact)
+  device.step(edit network)
+  if not is_torn {
+    _ = network.send("vandal", :delete("snapshots/phone/1/phone=1"))
+  }
+
+  expect device.remaining_operations(edit network).first_items(5)
+    == [:get, :put, :get, :list, :delete]
+  expect network.paths() == ["snapshots/{device.name}/2/phone=1"]
+  expect network.newcomer_texts() == ["a=1"]
+}
+
+test "a whole file with the wrong notes isn't reused" {
+  var network = Network.new(1)
+  var phone = phone_with(["a"], edit network)
+  name = names.parse("snapshots/laptop/1/phone=1") else panic("a device could write this path")
+  _ = network.send("vandal", :put(name.path(), files.encode(name, Notes {})))
+  phone.run(:compact, edit network)
+  expect network.paths() == ["snapshots/phone/2/phone=1"] and network.newcomer_texts() == ["a=1"]
+}
+
+test "one compaction leaves one file, though a damaged snapshot outranks a whole one" {
+  var network = Network.new(1)
+  var phone = phone_with(["a"], edit network)
+  phone.run(:compact, edit network)
+  network.fail_next("phone", :put, :tear)
+  phone.abandon_snapshot(edit network)
+  phone.run(:compact, edit network)
+  expect network.paths() == ["snapshots/phone/3/phone=1"] and network.newcomer_texts() == ["a=1"]
+}
+
+test "a device remembers each snapshot of its changes that it has read, and not just the last" {
+  var network = Network.new(1)
+  var phone = phone_with(["a"], edit network)
+  network.hide("snapshots")
+  for _ in 0..2 { phone.run(:compact, edit network) }
+  network.unhide()
+  network.hide("snapshots/phone/2")
+  expect phone.compaction_operations(edit network) == [:list, :list]
+
+  // It forgets them once a snapshot covers more.
+  phone.write("b", "1")
+  phone.run(:compact, edit network)
+  expect phone.intact.size == 1
+}
+
+test "devices that got a note's rivals in different orders reuse each other's snapshots" {
+  var network = Network.new(1), phone = Device.new("phone"), laptop = Device.new("laptop")
+  phone.write("a", "1")
+  laptop.write("a", "2")
+  phone.run(:sync, edit network)
+  network.hide("changes")
+  laptop.run(:sync, edit network)
+  network.unhide()
+  laptop.run(:sync, edit network)
+  phone.run(:compact, edit network)
+  expect laptop.history.notes != phone.history.notes
+  expect laptop.compaction_operations(edit network) == [:list, :get, :list]
+}
+
+test "a sync's listing still counts after it has sent a change file again" {
+  var network = Network.new(1), phone = Device.new("phone"), laptop = Device.new("laptop")
+  phone.write("a", "1")
+  phone.start(:sync)
+  for _ in 0..2 { phone.step(edit network) }
+  phone.crash()
+  laptop.run(:compact, edit network)
+  network.fail_next("phone", :get, :tear)
+  expect phone.compaction_operations(edit network)
+    == [:list, :get, :put, :get, :get, :list, :delete]
+  expect network.paths() == ["snapshots/laptop/1/phone=1"]
+}
+
+test "a failed download of a snapshot to reuse is a setback, and a damaged one ends a row of them" {
+  var network = Network.new(1)
+  var phone = phone_with(["a"], edit network)
+  phone.abandon_snapshot(edit network)
+  failures = each(4, 5)
+  for _ in 0..failures { network.fail_next("phone", :get, :drop) }
+  network.fail_next("phone", :get, :tear)
+  for _ in 0..4 { network.fail_next("phone", :put, :drop) }
+  phone.run(:compact, edit network)
+  if failures == 5 {
+    expect phone.activity is :gave_up(:compact)
+    expect network.paths() == ["changes/phone/1/try-1", "snapshots/phone/1/phone=1"]
+  } else {
+    expect phone.activity is :idle and network.paths() == ["snapshots/phone/6/phone=1"]
+  }
+}
+
 // Tries every order of the two devices' remaining requests, and returns how many there were. Each
 // point on the way is also where both might crash.
 fn explore(network: Network, devices: [Device], expected: [Text]) -> Int {
@@ -316,4 +440,29 @@ test "two devices can compact at once, in every order" {
 
   network.unhide()
   expect explore(network, devices, expected) > 100
+}
+
+test "a device can reuse a snapshot while another reuses or replaces it, in every order" {
+  set_time_limit(120s)
+  var network = Network.new(1), laptop = Device.new("laptop")
+  var phone = phone_with(["a"], edit network), expected: List<Text> = ["a=1"]
+  laptop.run(:sync, edit network)
+  if each(true, false) { network.fail_next("phone", :put, :tear) }
+  phone.abandon_snapshot(edit network)
+  laptop.start(:compact)
+  laptop.step(edit network)
+
+  // The phone means to reuse it too, or to write another of the same changes, or one of more.
+  plan = each(0..3)
+  if plan == 1 { network.hide("snapshots") }
+  if plan == 2 {
+    phone.write("b", "1")
+    phone.run(:sync, edit network)
+    expected.push("b=1")
+  }
+
+  phone.start(:compact)
+  phone.step(edit network)
+  network.unhide()
+  expect explore(network, [phone, laptop], expected) >= 10
 }
