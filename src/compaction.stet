@@ -10,14 +10,11 @@ pub type Verified { pub readonly name: SnapshotName }
 
 // `found` is what storage's file of this name holds. Any device may have written it.
 pub fn verify(name: SnapshotName, found: Notes, history: History) -> Verified? {
-  claim (result is not none)
-    == (name.covers == history.covers
-      and found.is_within(history.notes)
-      and history.notes.is_within(found))
+  claim (result is not none) == (name.covers == history.covers and found.is_same_as(history.notes))
   claim if result is some(verified) { verified.name == name }
 
   if name.covers != history.covers { return none }
-  if not (found.is_within(history.notes) and history.notes.is_within(found)) { return none }
+  if not found.is_same_as(history.notes) { return none }
   Verified { name }
 }
 

@@ -75,16 +75,18 @@ pub spec fn Notes.has_copy(self, title: Text, version: Version) -> Bool {
   @by_title.get(title) is some(note) and note.has_copy(version)
 }
 
-// Each version of each note is in the other too. Unlike `==`, this ignores the order of a note's
-// versions, which is the order in which they reached a device.
-pub fn Notes.is_within(self, other: Notes) -> Bool {
-  claim result == every title, note in @by_title {
-    every version in note.versions { other.has_copy(title, version) }
-  }
+// Unlike `==`, this ignores the order of a note's versions, which is the order in which they
+// reached a device.
+pub fn Notes.is_same_as(self, other: Notes) -> Bool {
+  @by_title.size == other.by_title.size and @by_title.all((title, note) => {
+    other.by_title.get(title) is some(theirs) and note.is_same_as(theirs)
+  })
+}
 
-  @by_title.all((title, note) => note.versions.all(version => {
-    other.by_title.get(title) is some(theirs) and theirs.versions.has(version)
-  }))
+fn Note.is_same_as(self, other: Note) -> Bool {
+  self == other
+    or (@versions.all(version => other.versions.has(version))
+      and other.versions.all(version => @versions.has(version)))
 }
 
 // Both have the same versions of every note.
