@@ -158,7 +158,7 @@ pub fn Device.crash(edit self) {
 
 // Returns none if the device has no job.
 pub fn Device.request(self) -> Request? {
-  // A file is only deleted if a snapshot that this job has verified supersedes it.
+  // A file is only deleted if a snapshot that this device has verified supersedes it.
   claim if result is some(:delete(path)) {
     @activity is :busy(job)
       and job.stage is :clearing(clearing)
@@ -224,7 +224,8 @@ fn Device.after(edit self, take stage: Stage, reply: Reply) -> Next {
   claim (reply is :contents(_) and reads_changes(old stage)) or identical(@notes, old @notes)
   claim @notes.accounts_for(old @notes)
   claim @has_taken_in(old self, wanted_in(old stage), reply), @keeps_edits_of(old self)
-  claim @chooses_afresh(old self, result), keeps_or_verifies(old stage, reply, result)
+  claim @chooses_afresh(old self, result), @keeps_or_verifies(old stage, result)
+  claim @remembers_honestly(old self, awaited_in(old stage), reply)
   claim if (old self).is_thorough_at(old stage) { @stays_thorough(result) }
   claim if is_reading(old stage) and reply is not :failed { @moves_on(old stage, result) }
 
@@ -240,6 +241,7 @@ fn Device.after(edit self, take stage: Stage, reply: Reply) -> Next {
       var rest: List<Name> = queue, pass = so_far
       name = rest.pop() else panic("the queue isn't empty")
       if not @read(name, reply) { pass.lost.push(name) }
+      prove if (old self).is_thorough_at(old stage) { @is_thorough_in(pass, rest) }
       @download(rest, pass)
     }
     :putting(name, _) => match name {
@@ -320,11 +322,11 @@ fn Device.read(edit self, name: Name, reply: Reply) -> Bool {
   notes = files.decode(name, contents) else return false
   @notes.merge(notes)
   @history.take_in(name, notes)
-  if name is :snapshot(file) { _ = @verify(file, notes) }
   if @outgoing is some(outgoing) and outgoing.number <= @history.covers.of(@name) {
     @outgoing = none
   }
 
+  if name is :snapshot(file) { _ = @verify(file, notes) }
   true
 }
 
@@ -374,6 +376,11 @@ fn Device.check_snapshot(edit self, name: SnapshotName, reply: Reply) -> Verifie
 // Remembers a snapshot that passes. The history only grows, so any that cover less are of no more
 // use.
 fn Device.verify(edit self, name: SnapshotName, found: Notes) -> Verified? {
+  claim if result is some(snapshot) { @remembers(snapshot.name) }
+  claim every snapshot: SnapshotName {
+    if @remembers(snapshot) { (old self).remembers(snapshot) or identical(snapshot, name) }
+  }
+
   snapshot = try compaction.verify(name, found, @history)
   @intact.retain(earlier => earlier.name.covers == name.covers)
   @intact.push(snapshot)

@@ -78,15 +78,29 @@ pub spec fn Notes.has_copy(self, title: Text, version: Version) -> Bool {
 // Unlike `==`, this ignores the order of a note's versions, which is the order in which they
 // reached a device.
 pub fn Notes.is_same_as(self, other: Notes) -> Bool {
+  claim if self == other { result }
+  claim every title: Text {
+    every version: Version {
+      if result { @has_copy(title, version) == other.has_copy(title, version) }
+    }
+  }
+
+  proof as_many_titles(self, other)
   @by_title.size == other.by_title.size and @by_title.all((title, note) => {
     other.by_title.get(title) is some(theirs) and note.is_same_as(theirs)
   })
 }
 
 fn Note.is_same_as(self, other: Note) -> Bool {
-  self == other
-    or (@versions.all(version => other.versions.has(version))
-      and other.versions.all(version => @versions.has(version)))
+  claim result == every version: Version { @has_copy(version) == other.has_copy(version) }
+
+  if self == other {
+    proof equal_versions_match(self, other)
+    return true
+  }
+
+  @versions.all(version => other.versions.has(version))
+    and other.versions.all(version => @versions.has(version))
 }
 
 // Both have the same versions of every note.

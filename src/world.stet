@@ -13,7 +13,7 @@ import ./files
 import ./ledger {
   Ledger, a_good_file_is_genuine, reading_a_file, vouching_goes_by_name, vouching_lasts,
 }
-import ./names { FileId, Name, a_path_has_one_name, has_changes, is_path_of }
+import ./names { FileId, Name, SnapshotName, a_path_has_one_name, has_changes, is_path_of }
 import ./network { Network, Ticks, was_put }
 import ./notes { Notes, Version, copies_are_seen }
 import ./report

@@ -64,3 +64,15 @@ pub proof fn copies_are_equal(a: Version, b: Version, c: Version, d: Version) {
 
   claim a == d
 }
+
+// If the second has all the first's titles, and no more of them, then it has no others.
+proof fn as_many_titles(first: Notes, second: Notes) {
+  claim if first.by_title.size == second.by_title.size
+      and every title, _ in first.by_title { second.by_title.has(title) } {
+    every title, _ in second.by_title { first.by_title.has(title) }
+  }
+
+  if every title, _ in first.by_title { second.by_title.has(title) } {
+    pigeonhole(first.by_title.keys(), title => title, second.by_title.keys())
+  }
+}

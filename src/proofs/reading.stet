@@ -68,7 +68,7 @@ spec fn Device.has_moved_on(self, stage: Stage) -> Bool {
   match @activity {
     :crashed(_) | :gave_up(_) => false
     :idle => @has_sent_all()
-    :busy(job) => is_further(job.stage, stage) or (job.stage is :putting(_, _) and @has_sent_all())
+    :busy(job) => is_further(job.stage, stage) or (follows_sync(job.stage) and @has_sent_all())
   }
 }
 
@@ -77,6 +77,11 @@ spec fn Device.moves_on(self, stage: Stage, next: Next) -> Bool {
 }
 
 spec fn is_reading(stage: Stage) -> Bool { stage is :listing(_) | :downloading(_, _) }
+
+// The ways in which a compaction can go on from its sync.
+spec fn follows_sync(stage: Stage) -> Bool {
+  stage is :putting(_, _) | :checking_listed(_) | :listing_again(_)
+}
 
 // No chain of these goes on forever, since there are three passes and each one's queue shrinks.
 spec fn is_further(later: Stage, earlier: Stage) -> Bool {

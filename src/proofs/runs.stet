@@ -87,8 +87,10 @@ spec fn is_backed(device: Device, downloads: [StoredFile]) -> Bool {
       any download in downloads { has_changes(download.name, id.author, id.number) }
     }
   })
-    and if device.verified() is some(snapshot) {
-      any download in downloads { identical(download.name, Name.snapshot(snapshot)) }
+    and every snapshot: SnapshotName {
+      if identical(device.verified(), some(snapshot)) or device.remembers(snapshot) {
+        any download in downloads { identical(download.name, Name.snapshot(snapshot)) }
+      }
     }
 }
 

@@ -22,7 +22,8 @@ spec fn awaited_in(stage: Stage) -> Name? {
   }
 }
 
-// A snapshot that's read back is only verified. Any other file is wanted for its notes.
+// A snapshot that's fetched after the sync is only verified. Any other file is wanted for its
+// notes.
 spec fn wanted_in(stage: Stage) -> Name? {
   if reads_changes(stage) { awaited_in(stage) } else { none }
 }
@@ -124,9 +125,23 @@ pub spec fn Device.follows(self, before: Device, reply: Reply) -> Bool {
 
 // A snapshot only becomes verified by being downloaded whole.
 spec fn Device.verifies_honestly(self, before: Device, reply: Reply) -> Bool {
-  if @verified() is some(snapshot) {
-    identical(before.verified(), some(snapshot))
-      or (before.downloaded(reply) is some(name) and identical(name, Name.snapshot(snapshot)))
+  (if @verified() is some(snapshot) {
+    identical(before.verified(), some(snapshot)) or @remembers(snapshot)
+  }) and @remembers_honestly(before, before.awaited(), reply)
+}
+
+// It has verified this snapshot, in this job or an earlier one.
+pub spec fn Device.remembers(self, snapshot: SnapshotName) -> Bool {
+  any known in @intact { identical(known.name, snapshot) }
+}
+
+spec fn Device.remembers_honestly(self, before: Device, awaited: Name?, reply: Reply) -> Bool {
+  every snapshot: SnapshotName {
+    if @remembers(snapshot) and not before.remembers(snapshot) {
+      identical(awaited, some(Name.snapshot(snapshot)))
+        and reply is :contents(contents)
+        and files.decode(:snapshot(snapshot), contents) is not none
+    }
   }
 }
 
@@ -137,13 +152,10 @@ spec fn Device.names_afresh(self, before: Device) -> Bool {
 }
 
 // These say the same of `after`, whose result has yet to become the device's stage.
-spec fn keeps_or_verifies(stage: Stage, reply: Reply, next: Next) -> Bool {
+spec fn Device.keeps_or_verifies(self, stage: Stage, next: Next) -> Bool {
   following = next.stage() else return true
   snapshot = verified_in(following) else return true
-  identical(verified_in(stage), some(snapshot))
-    or (identical(stage, Stage.checking_snapshot(snapshot))
-      and reply is :contents(contents)
-      and files.decode(:snapshot(snapshot), contents) is not none)
+  identical(verified_in(stage), some(snapshot)) or @remembers(snapshot)
 }
 
 spec fn Device.chooses_afresh(self, before: Device, next: Next) -> Bool {
