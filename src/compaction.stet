@@ -1,6 +1,6 @@
 // When a device may delete a file. Only this module can make a Verified or a Clearing, and a device
 // only deletes what a Clearing gives it.
-import ./counts { Counts }
+import ./counts { Counts, is_at_least }
 import ./history { History }
 import ./names { Name, SnapshotName }
 import ./notes { Notes }
@@ -18,8 +18,21 @@ pub fn verify(name: SnapshotName, found: Notes, history: History) -> Verified? {
   Verified { name }
 }
 
+pub spec fn is_snapshot_of(file: Name, covers: Counts) -> Bool {
+  file is :snapshot(snapshot) and snapshot.covers == covers
+}
+
 // The listed snapshot that can stand in for a new one of these change files, if it proves whole.
 pub fn reusable(listed: [Name], covers: Counts) -> SnapshotName? {
+  claim (result is not none) == any file in listed { is_snapshot_of(file, covers) }
+  claim if result is some(chosen) { chosen.covers == covers and listed.has(:snapshot(chosen)) }
+  claim every file in listed {
+    if result is some(chosen) and file is :snapshot(other) and other.covers == covers {
+      other.generation < chosen.generation
+        or (other.generation == chosen.generation and other.author <= chosen.author)
+    }
+  }
+
   var best: SnapshotName? = none
   for file in listed {
     :snapshot(snapshot) = file else continue
@@ -29,6 +42,19 @@ pub fn reusable(listed: [Name], covers: Counts) -> SnapshotName? {
   }
 
   best
+}
+
+// Reusing a snapshot leaves no other listed file that a new one could have cleared out.
+pub proof fn reusing_clears_as_much(listed: List<Name>, new: SnapshotName, file: Name) {
+  require listed.has(file), new.supersedes(file)
+
+  claim if reusable(listed, new.covers) is some(chosen) {
+    chosen.supersedes(file) or file == :snapshot(chosen)
+  }
+
+  if file is :snapshot(other) and is_at_least(other.covers, new.covers) {
+    counts.equal_if_each_includes(other.covers, new.covers)
+  }
 }
 
 // The files that are still to be deleted on the strength of one snapshot.

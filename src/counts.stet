@@ -26,6 +26,12 @@ pub fn Counts.includes(self, other: Counts) -> Bool {
   other.by_device.all((device, count) => @of(device) >= count)
 }
 
+pub proof fn equal_if_each_includes(first: Counts, second: Counts) {
+  require is_at_least(first, second), is_at_least(second, first)
+
+  claim first == second
+}
+
 // Raises a device's count to `count`, unless it's already higher.
 pub fn Counts.raise(edit self, device: Str, count: Number) {
   if count > @of(device) { @by_device[device] = count }

@@ -4,9 +4,9 @@
 // A sync lists the files and downloads those that are new, and repeats that if one that it needs
 // was gone or damaged. Then it uploads the device's own edits. A compaction syncs, puts a snapshot
 // unless one like it was listed, verifies it, lists again and deletes what it supersedes.
-part proofs/authorship, proofs/reading, proofs/steps
+part proofs/authorship, proofs/reading, proofs/reusing, proofs/steps
 
-import ./compaction { Clearing, Verified }
+import ./compaction { Clearing, Verified, is_snapshot_of }
 import ./counts { Counts, Number }
 import ./edits {
   Edit, are_consistent, are_genuine, are_notes_of, survives_in, what_was_seen_survives,
@@ -205,6 +205,12 @@ pub fn Device.receive(edit self, reply: Reply) {
     @has_moved_on(was)
   }
 
+  // A compaction goes by its last listing, and puts no snapshot that it could try to reuse.
+  claim if old @activity is :busy(was) and @activity is :busy(job) and job.goal is :compact {
+    job.listed == (if reply is :listing(paths) { paths } else { was.listed })
+      and (checks_snapshot(was.stage) or not is_needless(job.stage, job.listed))
+  }
+
   :busy(job) = replace(edit @activity, :idle) else panic("the device is busy")
   Job { goal, stage, setbacks, listed: earlier } = take job
   var listed = earlier
@@ -228,6 +234,7 @@ fn Device.after(edit self, take stage: Stage, reply: Reply) -> Next {
   claim @remembers_honestly(old self, awaited_in(old stage), reply)
   claim if (old self).is_thorough_at(old stage) { @stays_thorough(result) }
   claim if is_reading(old stage) and reply is not :failed { @moves_on(old stage, result) }
+  claim if result.stage() is some(:putting(:snapshot(_), _)) { checks_snapshot(old stage) }
 
   // A put isn't repeated, or believed. Whatever its reply, the file is read back.
   if reply is :failed and stage is not :putting(_, _) { return :setback(stage) }
@@ -351,6 +358,14 @@ fn Device.put_changes(edit self) -> Stage {
 
 // A name doesn't show that its file is whole, so nothing is deleted on the strength of that alone.
 fn Device.reuse_or_put_snapshot(edit self, paths: [Text]) -> Stage {
+  claim not is_needless(result, paths)
+
+  // Reusing a snapshot uses up no generation, and one that was verified isn't downloaded again.
+  claim result is :putting(_, _) or identical(self, old self)
+  claim if result is :checking_listed(name) {
+    every known in @intact { known.name != name }
+  }
+
   listed = paths.filter_map(path => names.parse(path))
   name = compaction.reusable(listed, @history.covers) else return @put_snapshot()
   known = @intact.first_where(snapshot => snapshot.name == name) else return :checking_listed(name)
