@@ -94,10 +94,7 @@ pub fn Notes.is_same_as(self, other: Notes) -> Bool {
 fn Note.is_same_as(self, other: Note) -> Bool {
   claim result == every version: Version { @has_copy(version) == other.has_copy(version) }
 
-  if self == other {
-    proof equal_versions_match(self, other)
-    return true
-  }
+  if self == other { return true }
 
   @versions.all(version => other.versions.has(version))
     and other.versions.all(version => @versions.has(version))
