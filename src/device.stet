@@ -242,7 +242,9 @@ fn Device.after(edit self, take stage: Stage, reply: Reply) -> Next {
     :listing(number) => {
       @listings = proof_only(@listings + [reply])
       listed = @read_listing(reply)
-      @download(@plan_downloads(listed), Pass { number })
+      queue = @plan_downloads(listed)
+      prove if (old self).is_thorough_at(old stage) { @is_thorough_in(Pass { number }, queue) }
+      @download(queue, Pass { number })
     }
     :downloading(queue, so_far) => {
       var rest: List<Name> = queue, pass = so_far
