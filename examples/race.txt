@@ -7,11 +7,12 @@ sync laptop
 sync phone
 
 start compact phone laptop
-step phone 3     # it lists, puts its snapshot and reads it back
-step laptop 4    # so does the laptop, which lists again and sees both snapshots
-step phone 2     # the phone sees both too, and deletes one file
-crash phone
-finish laptop
+step phone       # it lists, and sees no snapshot to reuse
+step laptop 3    # nor does the laptop, which puts its own and reads it back
+step phone 3     # so does the phone, which lists again and sees both snapshots
+step laptop 2    # the laptop sees both too, and deletes one file
+crash laptop
+finish phone
 
 devices tablet   # a new device gets everything from what's left
 sync tablet
