@@ -103,6 +103,10 @@ NOTES.md says how ties are settled. Files that were written before notes could m
 - **A compaction** syncs, and puts a snapshot of each device's change files up to the first gap. Its
   name says how many of them it covers. The device reads it back, compares it with what it meant to
   write, lists again and deletes what the snapshot supersedes.
+- **It reuses a snapshot instead,** whoever wrote it, if its sync's last listing names one of exactly
+  those change files. It then uploads none, but still lists again and deletes what that one supersedes.
+  A device that has never had the file whole first downloads it and compares it with its own notes,
+  since a torn upload has a good name too. If it's gone or damaged, the device writes its own.
 - **A snapshot supersedes** the change files that it covers, and any snapshot that covers only a part
   of those. Of two that cover the same, the later generation wins, and then the later author's name.
   Two that each have something of their own both stay, until a later one covers both.
@@ -111,7 +115,7 @@ NOTES.md says how ties are settled. Files that were written before notes could m
   no old texts or removed lines, and none are kept.
 
 src/device.stet has the rules that a device follows, and does no input or output. src/names.stet and
-src/compaction.stet decide what may be deleted, and src/notes.stet which edits replace which.
+src/compaction.stet decide what may be reused or deleted, and src/notes.stet which edits replace which.
 src/comparison.stet and src/lines.stet work out what a write does, src/lineage.stet saves that, and
 src/merging.stet merges rivals. The simulation is in src/storage.stet, src/network.stet and
 src/world.stet.
@@ -123,7 +127,8 @@ simulation allows. They're proved of the code that runs, and src/proofs/rules.st
 apart from the last, which is in src/proofs/reading.stet.
 
 - From the moment that a device asks to delete a file, storage always has another file, a snapshot of
-  all its changes, that has been read back whole. So compactions can't undo each other.
+  all its changes, that a device has downloaded whole. So compactions can't undo each other, even
+  if one reuses a snapshot that has since been deleted.
 - Whatever the listings leave out, a device has each edit in the files that it has read, or a later
   one that replaces it. Every text and deletion that it has is one that the script made.
 - A snapshot that decodes has exactly those edits in its change files that no other in them replaces,
@@ -143,10 +148,16 @@ src/proofs/tracing.stet show that every step keeps the devices and storage in ag
 
 ### For every call
 - A device only asks to delete a file that a verified snapshot supersedes. Verifying is a check that's
-  made on each compaction: what storage returned has to hold exactly the device's history.
+  made when a snapshot is downloaded: it has to hold exactly the device's history, though a note's
+  rivals may be in any order.
+- When its sync ends, a compaction puts no snapshot if its last listing names one of the same change
+  files. It only puts one later if a snapshot that it has just asked for wasn't verified.
+- The snapshot that's picked for reuse is a listed one of exactly those change files, with the latest
+  generation and then the last author. It supersedes every other file in that listing that a new one
+  would. Picking it uses up no generation.
 - No two snapshots supersede each other, and nor does a ring of them.
 - A listing, a failed request or a file that's not found never changes a device's notes. Nor does
-  putting a snapshot, reading it back or deleting files.
+  putting a snapshot, reading it back, checking one for reuse or deleting files.
 - Unless the request fails, each listing or download of a listed file brings a sync nearer the end of
   its reading, even if the file is gone or damaged. When it gets there, its next request puts a change
   file, unless it has no edits to send.
@@ -183,15 +194,18 @@ on a report's notes repeat the merge that was just made for it.
 - That old texts and removed lines don't pile up, and that old files still open.
 - The rest of a sync's progress: paths read back as names, uploads arrive, whole files get read, and
   so all devices end up with the same notes. Also that a compaction clears out what it can.
+- That a whole snapshot passes its check, and that a device doesn't download it again to reuse it. So
+  too that one calm compaction leaves at most one file, and that further ones upload nothing.
 - That a sync doesn't list again when it has no need to.
 - Reading scripts, printing reports, the order of notes in them, missing files and storage use.
 - That the simulation has the faults and lags that a script asks for.
 
 src/world.tests makes random runs of three devices, with any titles and texts. After every request, it
 compares the devices and storage with src/model.tests, which shares no code with the program. That
-includes each device's missing files, just when a sync lists again, and each merge, which
-src/line_model.tests works out from all the edits behind it. src/notes.tests compares merges with that
-model too, on up to five devices whose edits arrive out of order.
-src/device.tests tries every order of two compactions' requests, from their snapshots' puts onward,
+includes each device's missing files, just when a sync lists again, whether a compaction reuses,
+downloads or puts a snapshot, and each merge, which src/line_model.tests works out from all the edits
+behind it. src/notes.tests compares merges with that model too, on up to five devices whose edits
+arrive out of order.
+src/device.tests tries every order of two compactions' requests, from the ends of their syncs onward,
 and test/large.sh runs 100,000 edits. test/pileup.sh measures storage after 10,000 writes to one note,
 and test/long_notes.sh merges twenty rivals of 2,000 lines.
