@@ -115,9 +115,9 @@ NOTES.md says how ties are settled. Files that were written before notes could m
   no old texts or removed lines, and none are kept.
 
 src/device.stet has the rules that a device follows, and does no input or output. src/names.stet and
-src/compaction.stet decide what may be reused or deleted, and src/notes.stet which edits replace which.
-src/comparison.stet and src/lines.stet work out what a write does, src/lineage.stet saves that, and
-src/merging.stet merges rivals. The simulation is in src/storage.stet, src/network.stet and
+src/compaction.stet decide what may be reused or deleted, and src/notes.stet which edits replace
+which. src/comparison.stet and src/lines.stet work out what a write does, src/lineage.stet saves that,
+and src/merging.stet merges rivals. The simulation is in src/storage.stet, src/network.stet and
 src/world.stet.
 
 ## What's proved
@@ -151,10 +151,11 @@ src/proofs/tracing.stet show that every step keeps the devices and storage in ag
   made when a snapshot is downloaded: it has to hold exactly the device's history, though a note's
   rivals may be in any order.
 - When its sync ends, a compaction puts no snapshot if its last listing names one of the same change
-  files. It only puts one later if a snapshot that it has just asked for wasn't verified.
+  files. It can only put one later straight after it has asked for a snapshot to verify. That it
+  does so just if that one is gone or damaged is only tested.
 - The snapshot that's picked for reuse is a listed one of exactly those change files, with the latest
   generation and then the last author. It supersedes every other file in that listing that a new one
-  would. Picking it uses up no generation.
+  would. Picking it uses up no generation. That the compaction then goes by it is only tested.
 - No two snapshots supersede each other, and nor does a ring of them.
 - A listing, a failed request or a file that's not found never changes a device's notes. Nor does
   putting a snapshot, reading it back, checking one for reuse or deleting files.
