@@ -139,41 +139,48 @@ apart from the last, which is in src/proofs/reading.stet.
 - Once every device has sent its edits, one that has read all their files has exactly the edits that
   nobody replaced.
 - Once a sync has finished reading, the device has read all of the other devices' changes that the
-  names in its last listing cover, unless it has had three listings, crashed or given up. That a listed
-  path reads back as its name is only tested.
+  names in its last listing cover, unless it has had three listings, crashed or given up.
 
 The proofs keep a record that the program doesn't: each edit (src/edits.stet), each change file
 (src/ledger.stet), each request and a sync's listings. src/proofs/runs.stet and
 src/proofs/tracing.stet show that every step keeps the devices and storage in agreement with it.
 
 ### For every call
+Deleting and reusing files:
 - A device only asks to delete a file that a verified snapshot supersedes. Verifying is a check that's
-  made when a snapshot is downloaded: it has to hold exactly the device's history, though a note's
-  rivals may be in any order.
-- When its sync ends, a compaction puts no snapshot if its last listing names one of the same change
-  files. It can only put one later straight after it has asked for a snapshot to verify. That it
-  does so just if that one is gone or damaged is only tested.
+  made when a snapshot is downloaded: it has to hold exactly the notes that the device has from the
+  same change files, though a note's rivals may be in any order.
+- No two snapshots supersede each other, and nor does a ring of them.
+- If its sync's last listing names a snapshot of the same change files, a compaction puts none of its
+  own, unless it has just asked for one to verify. That it then puts one only if that download was gone
+  or damaged is only tested.
 - The snapshot that's picked for reuse is a listed one of exactly those change files, with the latest
   generation and then the last author. It supersedes every other file in that listing that a new one
   would. Picking it uses up no generation. That the compaction then goes by it is only tested.
-- No two snapshots supersede each other, and nor does a ring of them.
+
+Syncing and editing:
 - A listing, a failed request or a file that's not found never changes a device's notes. Nor does
   putting a snapshot, reading it back, checking one for reuse or deleting files.
-- Unless the request fails, each listing or download of a listed file brings a sync nearer the end of
-  its reading, even if the file is gone or damaged. When it gets there, its next request puts a change
-  file, unless it has no edits to send.
-- Taking in a file's notes keeps each text that was held, and each that comes in, unless there's an
-  edit whose counts say that it had seen it. That never makes up or alters a text, and a device never
-  keeps one beside its replacement.
+- Unless the request fails, each of a sync's listings and downloads brings it nearer the end of its
+  reading, even if a file is gone or damaged. It then goes on to send its edits, if it has any.
+- Reading a file keeps each text that the device had, and each that the file has, unless a later edit
+  has replaced it. It never makes up or alters a text, or keeps one beside its replacement.
 - A write leaves the note with just that text, a deletion leaves it with none, and neither changes
   another note.
 - The list of notes that a report is made from has each note that the device holds a text of, and no
-  other. It has exactly that note's whole texts or, only if they differ, their merge.
-- Each line of a merged text is a line of one of the note's texts, unaltered.
-- A merge shows an addition or a change just if some rival has it, and so does each rival that has seen
-  it. It shows no line twice. Both go by the marks that say which line is which and who wrote it.
-- A write that's compared leaves each of its lines exactly as it was, or marks it as its own. That it
-  pairs the right old and new lines, and that the marks read back as they were saved, is only tested.
+  other. A note that isn't merged has exactly its whole texts, and only texts that differ are merged.
+
+Merging:
+- A write that's compared leaves each of its lines exactly as it was, or marks it as its own.
+- A merge keeps an addition or a change if some rival has it, unless another has seen it and no longer
+  has it. It keeps nothing else.
+- Each line that it keeps is a line of one of the note's texts, unaltered, and is kept once. Equal
+  lines that two devices added are different lines, so both stay.
+- **The steps around those are only tested, so it isn't proved that the text you see has lost no line.**
+  They are splitting texts into lines, pairing old lines with new ones, saving which write each line
+  came from, giving the merge all of a note's rivals, and joining its lines into a text.
+
+Files:
 - Different files have different paths. Notes that are written to a file read back exactly the same.
 - A file that was cut short never decodes.
 
@@ -183,18 +190,22 @@ ends. Their storage is the simulation's, which may cut a file short, but never a
 loses it. Their crash loses only the job under way. Two things are checked at run time, though the
 script's reader has refused them already: a device's name has to fit in a path, and mustn't be taken.
 
+Where a rule speaks of what a listing names, it means the paths that the device recognizes. That it
+recognizes every path that a device writes is only tested.
+
 `stet prove` also lists as assumed that the proofs' record can be worked out. For that it repeats two
 things that a device has just done: decoding a reply, and making an edit. In the same way, the claims
 on a report's notes repeat the merge that was just made for it.
 
 ## What's only tested
 - That a file whose bytes were altered is refused.
-- The rest of merging: which lines a write keeps, when it starts afresh, the order of a merge's lines,
-  its writers, and that rivals conflict only when they have to.
+- The rest of merging: when a write starts afresh, the order of a merge's lines, its writers, and that
+  rivals conflict only when they have to.
 - That no line is lost over a whole run, and that devices with the same edits show the same merged text.
 - That old texts and removed lines don't pile up, and that old files still open.
-- The rest of a sync's progress: paths read back as names, uploads arrive, whole files get read, and
-  so all devices end up with the same notes. Also that a compaction clears out what it can.
+- The rest of a sync's progress: uploads arrive, whole files get read, and so all devices end up with
+  the same notes. Also how many setbacks a job takes before it gives up.
+- That a compaction writes a snapshot if it has none to reuse, and clears out what it can.
 - That a whole snapshot passes its check, and that a device doesn't download it again to reuse it. So
   too that one calm compaction leaves at most one file, and that further ones upload nothing.
 - That a sync doesn't list again when it has no need to.
