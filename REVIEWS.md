@@ -48,3 +48,53 @@ None of these loses an edit. The first four follow NOTES.md.
    `fault a put lose-reply` and four of `fault a get drop`, a sync with an edit has five failed requests
    in a row, yet goes on and succeeds. Only the read-back counts. That looks deliberate and is harmless,
    so should NOTES.md say it?
+
+## 2027-01-08, a second look, at 451a693
+**No bug found.** Question 6 comes closest, since a line that every rival has can vanish.
+
+### What was tried
+- About 730,000 merges of two rivals: every pair of texts of up to four lines from a few words, and
+  some inside longer notes. They were judged by harm, and not by a model of the rules. No line was made
+  up, no new words were lost, and a rival that changed nothing never altered the other's text. Both
+  writers and a newcomer agreed after compaction. Question 6 came up only where lines repeat.
+- Files between this program and the one from before merging (cff5b26), both ways. Old files open.
+- A backlog of 20,000 change files: with the first hidden, torn twice over, deleted after the listing,
+  and put back by late repeats. Each run ended with one file. Runs of 80,000 were stopped after 25 s.
+- 400 rivals of a note, 200 compactions at once, 2,000 reinstalls, 2,000 hidden snapshots, 1,100,000
+  empty notes and two texts of 3,000,000 lines. Each took 12 s or less. 400 compactions at once were
+  stopped after 25 s, at 2.7 GB.
+- A device that never comes back, a device named twice in a command, and Unicode spaces in bare words.
+
+### For the owner to decide
+These are numbered on from the first review's. None breaks a written rule.
+
+6. **Where lines repeat, a merge can drop one that both rivals have, with no conflict.** Both devices
+   remove Tuesday here, and a also spells out Monday. The note becomes `"Monday"`, where a user would
+   expect `"Monday\ngym"`.
+
+       devices a b
+       write a week "Mon\ngym\nTue\ngym"
+       sync a
+       sync b
+       write a week "Monday\ngym"
+       write b week "Mon\ngym"
+       sync a b
+       sync a b
+
+   If b writes `"Mon\ngym\nTue\nrest"` instead, it becomes `"Monday\nrest"`, so Tuesday's change takes
+   the place of Monday's line. And from `"tea\nmilk\nmilk\neggs"`, the rivals `"green tea\nmilk\neggs"`
+   and `"tea\nmilk\neggs"` merge with no milk at all. This follows the rule for ties in NOTES.md, by
+   which each device removed a different copy, and the merging ticket allowed any fixed rule. Should an
+   edit elsewhere in the note be able to decide which copy goes?
+7. **A torn upload from a device that never comes back burdens every later sync.** Each makes three
+   listings and downloads the damaged file three times. It's always reported as missing, and no
+   compaction clears it out. Should there be a way to retire a device? The lines are `devices old new`,
+   `write old t x`, `fault old put tear`, `start sync old`, `step old 2`, `crash old`, `write new u y`,
+   `compact new`, `compact new` and `sync new`.
+8. **A snapshot's name grows with every install that has ever sent an edit.** README.md asks for a new
+   name at each reinstall. With UUIDs for names, the seventh makes the path's last part 272 bytes long.
+   The simulation takes that, but many file systems stop at 255, and no snapshot could be put there.
+   Should README.md give that limit?
+9. **A device that still has the program from before merging can't read today's files.** It refuses
+   even a file of fresh starts, just as it would a damaged one. README.md only says that old files
+   still open. Should it say that all the devices have to be updated?
