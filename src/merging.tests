@@ -60,6 +60,15 @@ test "a line that both rivals have is gone if each has removed the other's chang
   expect outcome([first, second]) == "1"
 }
 
+test "rivals conflict if their merge would drop a landmark" {
+  // Both make the same change, remove it, and then get the line back from the other.
+  base = start("a", "1 2")
+  (ours, theirs) = (base.then("a", "1 two"), base.then("b", "1 two"))
+  first = write_over([ours.then("a", "1"), theirs], "a", "one two")
+  second = write_over([theirs.then("b", "1"), ours], "b", "1 two")
+  expect outcome([first, second]) == "conflict"
+}
+
 test "a choice of order goes by who added the line, and not who changed it or wrote the rival" {
   base = start("c", "1")
   expect outcome([base.then("b", "1 x y"), base.then("a", "1 x z")]) == "1 x z x y"
