@@ -23,6 +23,8 @@ None.
 12. Once storage behaves and every edit is sent, one compaction leaves at most one file.
 13. If storage goes on behaving and nobody edits after that, further compactions upload nothing, on
     any device.
+14. If every rival has a line's words between the same landmarks, their merge has them there too, at
+    least as often as the rival that has fewest. Empty lines don't count.
 
 ## Other rules
 - Texts of a note that were written without seeing each other are rivals, until someone who has seen

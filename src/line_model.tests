@@ -65,7 +65,43 @@ fn merge(edits: [Edit], rivals: [Int]) -> List<ShownLine>? {
     left.swap_remove(key)
   }
 
+  if drops_a_line(lines, rivals.map(id => lines_of(edits[id]))) { return none }
   lines
+}
+
+fn lines_of(write: Edit) -> List<ShownLine> {
+  words = lines_in(write.text else panic("a rival has a text"))
+  List.filled_by(words.size, at => ShownLine { key: write.order[at], words: words[at] })
+}
+
+fn times(lines: [ShownLine], words: Str) -> Int { lines.count(line => line.words == words) }
+
+fn stretches(lines: [ShownLine], landmarks: [ShownLine]) -> List<List<ShownLine>> {
+  var found: List<List<ShownLine>> = [[]]
+  for line in lines {
+    if landmarks.has(line) { found.push([]) } else { found[found.size - 1].push(line) }
+  }
+
+  found
+}
+
+fn drops_a_line(merged: [ShownLine], rivals: [List<ShownLine>]) -> Bool {
+  landmarks = rivals[0].filter(line => {
+    line.words != "" and rivals.all(rival => rival.has(line) and times(rival, line.words) == 1)
+  })
+
+  if not landmarks.all(line => merged.has(line)) { return true }
+  divided = rivals.map(rival => stretches(rival, landmarks))
+  for at, stretch in stretches(merged, landmarks) {
+    for line in divided[0][at] {
+      kept = times(stretch, line.words)
+      if line.words != "" and divided.all(rival => kept < times(rival[at], line.words)) {
+        return true
+      }
+    }
+  }
+
+  false
 }
 
 // Fills in what a new edit does to the lines that its device shows.

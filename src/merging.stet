@@ -2,12 +2,13 @@
 // rival has seen a write of a line and doesn't have it, someone has since changed or removed that
 // line.
 import ./counts { Counts }
+import ./landmarks
 import ./lines { Line, LineId, Stamp }
 
 // One addition or change of a line.
 data Write { line: LineId, by: Stamp, words: Text }
 
-pub type Rival { seen: Counts, lines: List<Line>, writes: Set<Write> }
+pub type Rival { seen: Counts, pub readonly lines: List<Line>, writes: Set<Write> }
   claim every write: Write { @writes.has(write) == has_write(@lines, write) }
 
 // One of these is that line, with those words from that write.
@@ -61,6 +62,8 @@ fn Rival.has_replaced(self, write: Write) -> Bool {
 
 // Returns none for a conflict.
 pub fn merge(rivals: [Rival]) -> List<Line>? {
+  require rivals.size > 0
+
   // Rule 9. An addition or a change is left out just if a rival has seen it and no longer has it.
   claim if result is some(merged) {
     every write: Write { has_write(merged, write) == stands(write, rivals) }
@@ -80,6 +83,9 @@ pub fn merge(rivals: [Rival]) -> List<Line>? {
       every i in 0..j { merged[i].id != merged[j].id }
     }
   }
+
+  // Rule 14. Words that every rival has between the same landmarks are still there.
+  claim if result is some(merged) { landmarks.keeps_shared_words(merged, rivals) }
 
   found = try survivors(rivals)
   prove every _, line in found { stands(first_write(line), rivals) }

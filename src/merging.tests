@@ -69,6 +69,20 @@ test "rivals conflict if their merge would drop a landmark" {
   expect outcome([first, second]) == "conflict"
 }
 
+// The test that calls this runs once for each text of up to four lines, each "x" or "y".
+fn each_short_text() -> List<Str> { List.filled_by(each(0..=4), _ => each("x", "y")) }
+
+test "rivals that differ only in their headings never merge to less than they have below them" {
+  (before, after) = (each_short_text(), each_short_text())
+  base = start("a", (["top"] + before).join(" "))
+  ours = base.then("a", (["TOP"] + after).join(" "))
+  theirs = base.then("b", (["top"] + after).join(" "))
+  merged = outcome([ours, theirs])
+  for words in after {
+    expect merged == "conflict" or merged.count(words) >= after.count(line => line == words)
+  }
+}
+
 test "a choice of order goes by who added the line, and not who changed it or wrote the rival" {
   base = start("c", "1")
   expect outcome([base.then("b", "1 x y"), base.then("a", "1 x z")]) == "1 x z x y"

@@ -138,6 +138,44 @@ test "devices that revise a note show what the model does, in whatever order edi
   expect merges >= 1000
 }
 
+// Each device makes up to three writes over the same text, which has few lines and repeats some.
+// Returns whether they merge.
+fn rivals_against_the_model(seed: Int, rival_count: Int) -> Bool {
+  words = ["", "milk", "eggs", "tea"]
+  var rng = random.new(seed), model = Model.new(), all = Notes {}
+  text = List.filled_by(1 + rng.below(6), _ => words[rng.below(words.size)]).join("\n")
+  base = edited(Notes {}, "desk", text)
+  model.write("desk", "list", text)
+  model.upload(("desk", 1))
+  for name in ["phone", "Watch", "laptop"][..rival_count] {
+    var held = copy base
+    model.download(name, [("desk", 1)])
+    for _ in 0..=rng.below(3) {
+      next = revised(model.shown_by(name).get("list"), edit rng)
+      held.write(name, next)
+      model.write(name, "list", next)
+    }
+
+    all.merge(held)
+    model.upload((copy name, 1))
+    model.download("desk", [(copy name, 1)])
+  }
+
+  expect outcomes(all) == model.shown_by("desk")
+  all.view("list") is some(:merged(_, _))
+}
+
+test "short rivals that repeat and remove lines conflict just when the model's do" {
+  set_time_limit(120s)
+  rival_count = each(2, 3)
+  var merges = 0
+  for seed in 0..10_000 {
+    if rivals_against_the_model(seed, rival_count) { merges += 1 }
+  }
+
+  expect merges >= 3000
+}
+
 test "rivals that survive a deletion merge, and the next write starts afresh" {
   first = edited(Notes {}, "phone", "milk\neggs")
   both = merged(edited(first, "phone", "oat milk\neggs"), edited(first, "laptop", "milk"))
