@@ -41,6 +41,8 @@ None.
   taking the first of those that still lets it keep as many.
 - If two devices change a line to the same words, each change counts until someone who has seen it
   changes or removes the line.
+- A merge that would lack a landmark is a conflict, since its stretches wouldn't match the rivals'. That
+  happens if two devices change a line to the same words, and each rival has removed the other change.
 - Only the lines that a merge shows have a say in its order. It's built from the top: of the lines
   that could come next, it takes the one whose adder's name sorts first, by ASCII. Of one device's
   lines it takes the one that was added first, and of one write's the higher. A fresh start adds all

@@ -90,7 +90,9 @@ pub fn merge(rivals: [Rival]) -> List<Line>? {
   found = try survivors(rivals)
   prove every _, line in found { stands(first_write(line), rivals) }
 
-  arrange(found, rivals)
+  merged = try arrange(found, rivals)
+  if landmarks.drops_a_line(merged, rivals) { return none }
+  merged
 }
 
 // The lines with a write that no rival has replaced. Returns none if two such writes disagree.
