@@ -1281,6 +1281,150 @@ test "a line is only missed if all three rivals have it" with scenarios {
   with_tool(() => expect_output("--no-sizes", script, output))
 }
 
+test "rivals conflict if their merge would swap two lines that nobody moved" with scenarios {
+  script = """
+    devices phone laptop
+    write phone steps "unplug it"
+    sync phone
+    sync laptop
+    write laptop steps "unplug it\\nopen it"
+    sync laptop
+    sync phone
+    write phone steps "unplug it first"
+    write laptop steps "open it"
+    write laptop steps "open it slowly"
+    sync phone laptop
+    sync phone laptop
+    """
+  notes = """
+    1 note
+      "steps" has a conflict
+        from laptop: "open it slowly"
+        from phone: "unplug it first"
+      missing files: none
+    """
+  output = """
+    == report at tick 20
+    phone: {notes}
+    laptop: {notes}
+    storage: 4 files
+      changes/laptop/1/try-1
+      changes/laptop/2/try-1
+      changes/phone/1/try-1
+      changes/phone/2/try-1
+    """
+  with_tool(() => expect_output("--no-sizes", script, output))
+}
+
+test "lines that one rival has seen merge only if their order is settled" with scenarios {
+  script = """
+    devices phone laptop
+    write phone added "a\\nb"
+    write phone chain "a\\nb\\nc"
+    write phone lucky "a\\nb"
+    write phone unseen "a\\nb"
+    sync phone
+    sync laptop
+    write phone added "a\\nB"
+    write laptop added "a\\nnew\\nb"
+    write laptop added "a\\nnew"
+    write phone chain "A\\nb"
+    write laptop chain "b\\nC"
+    write phone lucky "A"
+    write laptop lucky "b"
+    write laptop lucky "B"
+    write phone unseen "a\\nb\\nbread"
+    write laptop unseen "a\\nb\\njam"
+    sync phone laptop
+    sync phone laptop
+    """
+  notes = """
+    4 notes
+      "added" has a conflict
+        from laptop: "a\\nnew"
+        from phone: "a\\nB"
+      "chain" = "A\\nb\\nC" (merged from laptop, phone)
+      "lucky" has a conflict
+        from laptop: "B"
+        from phone: "A"
+      "unseen" = "a\\nb\\njam\\nbread" (merged from laptop, phone)
+      missing files: none
+    """
+  output = """
+    == report at tick 15
+    phone: {notes}
+    laptop: {notes}
+    storage: 3 files
+      changes/laptop/1/try-1
+      changes/phone/1/try-1
+      changes/phone/2/try-1
+    """
+  with_tool(() => expect_output("--no-sizes", script, output))
+}
+
+test "a dropped line or an unsettled order is an ordinary conflict" with scenarios {
+  script = """
+    devices phone laptop
+    write phone steps "a\\nb"
+    write phone week "Mon\\ngym\\nTue\\ngym"
+    sync phone
+    sync laptop
+    write phone steps "a\\nB"
+    write laptop steps "a\\nnew\\nb"
+    write laptop steps "a\\nnew"
+    write phone week "Monday\\ngym"
+    write laptop week "Mon\\ngym"
+    compact phone
+    compact laptop
+    devices tablet
+    sync phone tablet
+    report
+    write tablet week "Monday\\ngym"
+    sync tablet
+    sync phone laptop
+    write phone week "Monday\\ngym at 6"
+    write laptop week "Monday\\ngym\\nshop"
+    sync phone laptop
+    sync phone laptop tablet
+    """
+  before = """
+    2 notes
+      "steps" has a conflict
+        from laptop: "a\\nnew"
+        from phone: "a\\nB"
+      "week" has a conflict
+        from laptop: "Mon\\ngym"
+        from phone: "Monday\\ngym"
+      missing files: none
+    """
+  after = """
+    2 notes
+      "steps" has a conflict
+        from laptop: "a\\nnew"
+        from phone: "a\\nB"
+      "week" = "Monday\\ngym at 6\\nshop" (merged from laptop, phone)
+      missing files: none
+    """
+  output = """
+    == report at tick 26
+    phone: {before}
+    laptop: {before}
+    tablet: {before}
+    storage: 1 file
+      snapshots/laptop/2/laptop=1,phone=2
+    == report at tick 46
+    phone: {after}
+    laptop: {after}
+    tablet: {after}
+    storage: 4 files
+      changes/laptop/2/try-1
+      changes/phone/3/try-1
+      changes/tablet/1/try-1
+      snapshots/laptop/2/laptop=1,phone=2
+    """
+  with_tool(() => expect_output("--no-sizes", script, output))
+}
+
 fn expect_note_after_compaction(title: Str, text: Str) {
   script = "devices a b\nwrite a {quote(title)} {quote(text)}\ncompact a\nsync b"
   output = run_command("", input: script).stdout
