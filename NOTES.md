@@ -25,6 +25,7 @@ None.
     any device.
 14. If every rival has a line's words between the same landmarks, their merge has them there too, at
     least as often as the rival that has fewest. Empty lines don't count.
+15. A merge never chooses the order of two lines for me, if one of its rivals had seen them both.
 
 ## Other rules
 - Texts of a note that were written without seeing each other are rivals, until someone who has seen

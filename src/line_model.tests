@@ -66,6 +66,7 @@ fn merge(edits: [Edit], rivals: [Int]) -> List<ShownLine>? {
   }
 
   if drops_a_line(lines, rivals.map(id => lines_of(edits[id]))) { return none }
+  if guesses_an_order(lines.map(line => line.key), edits, rivals) { return none }
   lines
 }
 
@@ -102,6 +103,33 @@ fn drops_a_line(merged: [ShownLine], rivals: [List<ShownLine>]) -> Bool {
   }
 
   false
+}
+
+fn guesses_an_order(merged: [LineKey], edits: [Edit], rivals: [Int]) -> Bool {
+  var settled = Set<(LineKey, LineKey)>()
+  for id in rivals { settled.extend(pairs(edits[id].order)) }
+  for between in merged {
+    for (upper, lower) in pairs(merged) {
+      if settled.has((upper, between)) and settled.has((between, lower)) {
+        settled.add((upper, lower))
+      }
+    }
+  }
+
+  rivals.any(id => {
+    seen = merged.filter(key => key.0 == id or edits[id].seen.has(key.0))
+    not pairs(seen).all(pair => settled.has(pair))
+  })
+}
+
+// Each line, with each one that's below it.
+fn pairs(keys: [LineKey]) -> List<(LineKey, LineKey)> {
+  var found = List<(LineKey, LineKey)>()
+  for at, upper in keys {
+    for lower in keys[at + 1..] { found.push((upper, lower)) }
+  }
+
+  found
 }
 
 // Fills in what a new edit does to the lines that its device shows.

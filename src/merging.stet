@@ -4,6 +4,7 @@
 import ./counts { Counts }
 import ./landmarks
 import ./lines { Line, LineId, Stamp }
+import ./settling
 
 // One addition or change of a line.
 data Write { line: LineId, by: Stamp, words: Text }
@@ -56,9 +57,9 @@ pub fn Rival.new(take seen: Counts, take lines: List<Line>) -> Rival {
   Rival { seen, lines, writes }
 }
 
-fn Rival.has_replaced(self, write: Write) -> Bool {
-  @seen.of(write.by.author) >= write.by.number and not @writes.has(write)
-}
+pub fn Rival.has_seen(self, stamp: Stamp) -> Bool { @seen.of(stamp.author) >= stamp.number }
+
+fn Rival.has_replaced(self, write: Write) -> Bool { @has_seen(write.by) and not @writes.has(write) }
 
 // Returns none for a conflict.
 pub fn merge(rivals: [Rival]) -> List<Line>? {
@@ -86,6 +87,11 @@ pub fn merge(rivals: [Rival]) -> List<Line>? {
 
   // Rule 14. Words that every rival has between the same landmarks are still there.
   claim if result is some(merged) { landmarks.keeps_shared_words(merged, rivals) }
+
+  // Rule 15. If a rival has seen two lines, their order is one that the rivals gave them.
+  claim if result is some(merged) {
+    every rival in rivals { settling.is_settled_for(rival, merged, rivals) }
+  }
 
   found = try survivors(rivals)
   prove every _, line in found { stands(first_write(line), rivals) }

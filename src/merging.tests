@@ -83,6 +83,29 @@ test "rivals that differ only in their headings never merge to less than they ha
   }
 }
 
+// The test that calls this runs once for each way to keep, remove or capitalize each of the lines,
+// with one write for each line.
+fn Rival.each_revision(self, author: Str) -> Rival {
+  var rival = copy self, words = @lines.map(line => copy line.words)
+  for at in reverse 0..@lines.size {
+    match each("keep", "remove", "capitalize") {
+      "remove" => _ = words.remove(at)
+      "capitalize" => words[at] = words[at].upper_ascii()
+      else => {}
+    }
+
+    rival = rival.then(author, words.join(" "))
+  }
+
+  rival
+}
+
+test "lines that nobody moved never change places, whoever added them" {
+  base = start("m", "x").then(each("a", "z"), "w x y").then(each("b", "y"), "w x y z")
+  merged = outcome([base.each_revision("a"), base.each_revision("m")])
+  expect merged == "conflict" or merged.lower_ascii().split_text(" ").is_sorted()
+}
+
 test "a choice of order goes by who added the line, and not who changed it or wrote the rival" {
   base = start("c", "1")
   expect outcome([base.then("b", "1 x y"), base.then("a", "1 x z")]) == "1 x z x y"
