@@ -89,15 +89,14 @@ pub fn merge(rivals: [Rival]) -> List<Line>? {
   claim if result is some(merged) { landmarks.keeps_shared_words(merged, rivals) }
 
   // Rule 15. If a rival has seen two lines, their order is one that the rivals gave them.
-  claim if result is some(merged) {
-    every rival in rivals { settling.is_settled_for(rival, merged, rivals) }
-  }
+  claim if result is some(merged) { settling.settles_seen_lines(merged, rivals) }
 
   found = try survivors(rivals)
   prove every _, line in found { stands(first_write(line), rivals) }
 
   merged = try arrange(found, rivals)
   if landmarks.drops_a_line(merged, rivals) { return none }
+  if settling.guesses_an_order(merged, rivals) { return none }
   merged
 }
 

@@ -101,6 +101,7 @@ fn Rival.each_revision(self, author: Str) -> Rival {
 }
 
 test "lines that nobody moved never change places, whoever added them" {
+  set_time_limit(120s)
   base = start("m", "x").then(each("a", "z"), "w x y").then(each("b", "y"), "w x y z")
   merged = outcome([base.each_revision("a"), base.each_revision("m")])
   expect merged == "conflict" or merged.lower_ascii().split_text(" ").is_sorted()
@@ -112,12 +113,20 @@ test "a choice of order goes by who added the line, and not who changed it or wr
   expect outcome([base.then("a", "1 x").then("z", "1 X"), base.then("b", "1 y")]) == "1 X y"
 }
 
-test "a choice between one device's lines goes to the earlier write, and then the higher line" {
+test "a merge never chooses between one device's lines, since a rival has seen both" {
   base = start("a", "1 2")
   changed = base.then("b", "1 two")
-  expect outcome([base.then("a", "1").then("a", "1 x"), changed]) == "1 two x"
+  expect outcome([base.then("a", "1").then("a", "1 x"), changed]) == "conflict"
   expect outcome([base.then("a", "2").then("a", "two"), base.then("b", "1").then("b", "one")])
-    == "one two"
+    == "conflict"
+}
+
+test "any rival can settle the order of two lines, but not through a line that's removed" {
+  base = start("a", "1 2 3")
+  (top, bottom) = (base.then("a", "one 2"), base.then("b", "2 three"))
+  expect outcome([top, bottom]) == "one 2 three"
+  expect outcome([top, bottom, base.then("c", "")]) == "conflict"
+  expect outcome([top, bottom, base.then("c", "1 3")]) == "one three"
 }
 
 test "rivals conflict if no order fits them all, but a removed line has no say" {

@@ -362,7 +362,7 @@ test "the rules hold in long runs where lines merge" {
   for who in Who.all { audit.complete(who.name, :sync) }
   audit.run(:faults(each(0, 30)))
   audit.run(:lag(Lag { least: 0, most: each(0, 20) }))
-  for _ in 0..400 {
+  for _ in 0..600 {
     audit.act(match random_action(edit rng) {
       :write(who, title, _) => :revise(who, title, rng.below(1_000_000))
       :delete(who, _) | :crash(who) if rng.below(4) > 0 => :work(who, :sync, 20)
