@@ -45,9 +45,9 @@ None.
 - A merge that would lack a landmark is a conflict, since its stretches wouldn't match the rivals'. That
   happens if two devices change a line to the same words, and each rival has removed the other change.
 - Only the lines that a merge shows have a say in its order. It's built from the top: of the lines
-  that could come next, it takes the one whose adder's name sorts first, by ASCII. Of one device's
-  lines it takes the one that was added first, and of one write's the higher. A fresh start adds all
-  of its lines.
+  that could come next, it takes the one whose adder's name sorts first, by ASCII. A fresh start adds
+  all of its lines.
+- Empty lines count for rule 15, though not for rule 14. A line of spaces, or of just `\r`, isn't empty.
 - A text that was written before notes could merge counts as a fresh start.
 - Old texts and removed lines don't pile up. After three devices take turns at 10,000 synced writes,
   in a note of at most 20 lines of 20 bytes, a calm compaction leaves under 5,000 bytes.

@@ -200,8 +200,8 @@ fn arrange(take unplaced: Map<LineId, Line>, rivals: [Rival]) -> List<Line>? {
   if unplaced.is_empty() { placed } else { none }
 }
 
-// Chooses between two lines that could both come next.
+// Chooses between two lines that could both come next. If one device added both, some rival has
+// seen both, so there's a conflict whichever goes first.
 fn goes_first(first: LineId, second: LineId) -> Bool {
-  (first.added_by.author[..], first.added_by.number, first.position)
-    < (second.added_by.author[..], second.added_by.number, second.position)
+  first.added_by.author < second.added_by.author
 }
