@@ -88,7 +88,24 @@ and the report names their writers.
 - **A merge** applies each rival's additions, changes and removals. A changed line survives a removal
   that didn't see the change. Nothing is sent for a merge, and the next write replaces all its rivals.
 - **A conflict** shows the rivals' whole texts. There's one if they've changed a line to different
-  words, if they go back to different fresh starts, or if no order of the lines fits them all.
+  words, if they go back to different fresh starts, or if no order of the lines fits them all. The next
+  two rules give ordinary conflicts too.
+- **A merge can't drop a line that all its rivals have in the same stretch.** A line is a *landmark* if
+  all the rivals have it, as the same line and with the same words, and none has those words twice.
+  Landmarks divide each rival, and the merge, into matching *stretches*: before, between and after them.
+  There's a conflict if a stretch of the merge would have a line's words fewer times than each of the
+  rivals has them in that stretch, or if the merge would lack a landmark. Empty lines aren't counted,
+  and aren't landmarks. So from `"Mon\ngym\nTue\ngym"`, the rivals `"Monday\ngym"` and `"Mon\ngym"`
+  conflict, since each is taken to have removed a different `gym`.
+- **A merge can't choose the order of two lines that one rival has seen.** Rivals *settle* the order of
+  two of a merge's lines if one rival has both, or if it follows from their orders through other lines
+  of the merge. There's a conflict if they leave two lines unsettled, and one rival has seen both. A
+  rival has seen each line that was added by it or by a write that it had seen, even one that it no
+  longer has. Other unsettled lines are ordered by the names of the devices that added them.
+
+**A merge can still differ from what you meant where lines repeat or were removed,** since a write only
+gives the new text, and not which lines you changed or removed. Some merges that would have been right
+are conflicts, too.
 
 NOTES.md says how ties are settled. Files that were written before notes could merge still open.
 
@@ -117,7 +134,8 @@ NOTES.md says how ties are settled. Files that were written before notes could m
 src/device.stet has the rules that a device follows, and does no input or output. src/names.stet and
 src/compaction.stet decide what may be reused or deleted, and src/notes.stet which edits replace
 which. src/comparison.stet and src/lines.stet work out what a write does, src/lineage.stet saves that,
-and src/merging.stet merges rivals. The simulation is in src/storage.stet, src/network.stet and
+and src/merging.stet merges rivals. It has src/landmarks.stet check for a dropped line, and
+src/settling.stet for a guessed order. The simulation is in src/storage.stet, src/network.stet and
 src/world.stet.
 
 ## What's proved
@@ -176,6 +194,12 @@ Merging:
   has it. It keeps nothing else.
 - Each line that it keeps is a line of one of the note's texts, unaltered, and is kept once. Equal
   lines that two devices added are different lines, so both stay.
+- It has every landmark. If every rival has a line's words in a stretch, the merge has them there too,
+  at least as often as the rival that has fewest. Empty lines don't count. This is checked on every
+  merge, and the check is proved to give a conflict just if it wouldn't hold.
+- If one rival has seen two of a merge's lines, they're in an order that the rivals settle. This too is
+  checked on every merge, and the check is proved to let no other order through. That it refuses
+  nothing more is only tested.
 - **The steps around those are only tested, so it isn't proved that the text you see has lost no line.**
   They are splitting texts into lines, pairing old lines with new ones, saving which write each line
   came from, giving the merge all of a note's rivals, and joining its lines into a text.
@@ -199,8 +223,8 @@ on a report's notes repeat the merge that was just made for it.
 
 ## What's only tested
 - That a file whose bytes were altered is refused.
-- The rest of merging: when a write starts afresh, the order of a merge's lines, its writers, and that
-  rivals conflict only when they have to.
+- The rest of merging: when a write starts afresh, that a merge's order fits every rival, how it orders
+  lines that no one rival has seen, its writers, and that rivals conflict only when the rules say so.
 - That no line is lost over a whole run, and that devices with the same edits show the same merged text.
 - That old texts and removed lines don't pile up, and that old files still open.
 - The rest of a sync's progress: uploads arrive, whole files get read, and so all devices end up with
