@@ -19,6 +19,12 @@ wrong option or a file that can't be read. In both cases nothing runs.
   Otherwise edits can be lost without warning.** The program doesn't name installs by itself.
 - **Only the devices may write to their storage.** A file name of the right form is believed, and a
   forged one with a huge number would stop every device that lists it.
+- **Every device has to be updated.** The program from before merging takes today's files for damaged
+  ones. One that merges by older rules reads them, but may show a merge where today's shows a conflict.
+- **Device names should be short.** A snapshot's name grows with each device that has ever sent an
+  edit. With seven UUIDs for names, its last part is 272 bytes, and many file systems stop at 255.
+- **A device that never comes back may leave a torn change file.** That file is reported as missing for
+  good, and every later sync makes three listings and downloads it three times.
 
 ## Scripts
 Each line has a command, and `#` starts a comment. Quote a word that has spaces as a JSON string, as
