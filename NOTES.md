@@ -59,7 +59,8 @@ None.
 - Storage loses no file by itself. An upload may be cut short, but a file that arrived whole stays
   until it's deleted.
 - A job gives up after five setbacks in a row, each a failed request or an upload that didn't read
-  back. The report says so, and the next job takes up what's left.
+  back. The report says so, and the next job takes up what's left. A failed put isn't one by itself,
+  since reading it back shows whether it arrived.
 - A listed file that's gone or damaged isn't a setback. Like a whole one, it ends a row of them.
 - Only the files in a sync's latest listing can make it list again. If that listing leaves out a file
   that was gone or damaged before, the file's changes just stay missing.

@@ -1,4 +1,6 @@
 # Reviews
+The owner has decided all nine questions below. The merges in 1 and 6 are now conflicts, README.md gives
+7, 8 and 9 as limits, and the others call for no change to the program.
 
 ## 2027-01-08, at df428bf
 **No bug found.**
