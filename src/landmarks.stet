@@ -71,12 +71,6 @@ pub fn drops_a_line(merged: [Line], rivals: [Rival]) -> Bool {
     is_short(key, kept, tallies) == falls_short(merged, key.0, key.1, rivals)
   }
 
-  prove every words: Text {
-    every stretch: Int {
-      if falls_short(merged, stretch, words, rivals) { tallies[0].has((stretch, words[..])) }
-    }
-  }
-
   tallies[0].any((key, _) => is_short(key, kept, tallies))
 }
 

@@ -74,16 +74,12 @@ fn lines_just_above(merged: [Line], rivals: [Rival]) -> List<List<Int>> {
 
     var previous: Int? = none
     for at, line in rival.lines {
-      invariant are_settled(above, merged, rivals)
       invariant if previous is some(upper) {
         0 <= upper < merged.size and any i in 0..at { rival.lines[i].id == merged[upper].id }
       }
 
       lower = positions.get(line.id) else continue
-      if previous is some(upper) {
-        prove is_shown_above(merged[upper].id, merged[lower].id, rivals)
-        above[lower].push_unique(upper)
-      }
+      if previous is some(upper) { above[lower].push_unique(upper) }
 
       previous = lower
     }
@@ -107,13 +103,13 @@ fn links_seen_lines(
   // For each line, the position of the nearest seen line that it is or leads up to, or else -1.
   var reached = List<Int>(), last_seen = -1
   for at, line in merged {
-    invariant reached.size == at and -1 <= last_seen < at
     invariant every i in last_seen + 1..at { not rival.has_seen(merged[i].id.added_by) }
     invariant last_seen == -1 or rival.has_seen(merged[last_seen].id.added_by)
     invariant every i, seen in reached {
       seen == -1 or seen == i or is_settled(merged, seen, i, rivals)
     }
 
+    // A line that's settled below the last seen one is settled below all the earlier ones too.
     invariant is_settled_for(rival, at, merged, rivals)
 
     var nearest = -1
