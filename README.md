@@ -25,6 +25,8 @@ wrong option or a file that can't be read. In both cases nothing runs.
   edit. With seven UUIDs for names, its last part is 272 bytes, and many file systems stop at 255.
 - **A device that never comes back may leave a torn change file.** That file is reported as missing for
   good, and every later sync makes three listings and downloads it three times.
+- **A deleted note's title stays in storage for good,** where anyone who can read the storage can read
+  it. Snapshots keep it, without its text, so that an old file can't bring the note back.
 
 ## Scripts
 Each line has a command, and `#` starts a comment. Quote a word that has spaces as a JSON string, as
@@ -51,7 +53,7 @@ in `write phone "to do" "milk\neggs"`. Time is counted in ticks, and each reques
 
 A `hide` path's first part has to be `changes` or `snapshots`. Its second, if it has one, has to be a
 device that the script has added by then. It may end with one `/`. The rest isn't checked, since the
-file may come later.
+file may come later. So a slip there hides nothing, and the script goes on.
 
 | Fault | What happens to the request |
 |-|-|
@@ -127,9 +129,11 @@ NOTES.md says how ties are settled. Files that were written before notes could m
   name says how many of them it covers. The device reads it back, compares it with what it meant to
   write, lists again and deletes what the snapshot supersedes.
 - **It reuses a snapshot instead,** whoever wrote it, if its sync's last listing names one of exactly
-  those change files. It then uploads none, but still lists again and deletes what that one supersedes.
+  those change files. Of several it takes the latest generation, and then the author whose name sorts
+  last. It then uploads none, but still lists again and deletes what that one supersedes.
   A device that has never had the file whole first downloads it and compares it with its own notes,
-  since a torn upload has a good name too. If it's gone or damaged, the device writes its own.
+  since a torn upload has a good name too. If it's gone, is damaged or has other notes, the device
+  writes its own.
 - **A snapshot supersedes** the change files that it covers, and any snapshot that covers only a part
   of those. Of two that cover the same, the later generation wins, and then the later author's name.
   Two that each have something of their own both stay, until a later one covers both.
