@@ -1,9 +1,4 @@
-import ./names
-
-fn snapshot(path: Str) -> SnapshotName {
-  some(:snapshot(name)) = names.parse(path) else panic("the test's path is a snapshot's")
-  name
-}
+import ./names { named, snapshot_named }
 
 // Texts of one note that didn't see each other, as they'd be held if they arrived in this order.
 fn rivals(writes: [(Str, Str)]) -> Notes {
@@ -14,13 +9,13 @@ fn rivals(writes: [(Str, Str)]) -> Notes {
 
 fn history_of_two_rivals() -> History {
   var history = History.new()
-  history.take_in(:snapshot(snapshot("snapshots/a/1/a=1,b=1")), rivals([("a", "x"), ("b", "y")]))
+  history.take_in(named("snapshots/a/1/a=1,b=1"), rivals([("a", "x"), ("b", "y")]))
   history
 }
 
 test "a snapshot is verified in whatever order its writer got a note's rivals" {
   found = each(rivals([("a", "x"), ("b", "y")]), rivals([("b", "y"), ("a", "x")]))
-  expect verify(snapshot("snapshots/b/1/a=1,b=1"), found, history_of_two_rivals()) is not none
+  expect verify(snapshot_named("snapshots/b/1/a=1,b=1"), found, history_of_two_rivals()) is not none
 }
 
 test "a snapshot isn't verified if a text is missing, added or altered" {
@@ -30,16 +25,16 @@ test "a snapshot isn't verified if a text is missing, added or altered" {
     rivals([("a", "x"), ("b", "y"), ("c", "z")]),
     rivals([("a", "x"), ("b", "Y")]),
   )
-  expect verify(snapshot("snapshots/b/1/a=1,b=1"), found, history_of_two_rivals()) is none
+  expect verify(snapshot_named("snapshots/b/1/a=1,b=1"), found, history_of_two_rivals()) is none
 }
 
 test "a snapshot isn't verified by the notes of other change files" {
-  name = snapshot(each("snapshots/b/1/a=1", "snapshots/b/1/a=1,b=2"))
+  name = snapshot_named(each("snapshots/b/1/a=1", "snapshots/b/1/a=1,b=2"))
   expect verify(name, rivals([("a", "x"), ("b", "y")]), history_of_two_rivals()) is none
 }
 
 fn reused(paths: [Str]) -> Text? {
-  listed = paths.filter_map(path => names.parse(path))
+  listed = paths.map(path => named(path))
   reusable(listed, history_of_two_rivals().covers).map(name => Name.snapshot(name).path())
 }
 

@@ -1,3 +1,4 @@
+import ./names { named }
 import ./network { Fault, Mishap, Network }
 import ./requests { Operation }
 
@@ -252,7 +253,7 @@ test "a whole file with the wrong notes isn't a verified snapshot" {
   phone.start(:compact)
   for _ in 0..2 { phone.step(edit network) }
   :get(path) = phone.request() else panic("the snapshot is read back")
-  name = names.parse(path) else panic("the phone wrote this path")
+  name = named(path)
   _ = network.send("vandal", :put(path, files.encode(name, Notes {})))
   phone.finish(edit network)
   expect network.paths() == ["snapshots/phone/2/phone=1"] and network.newcomer_texts() == ["a=1"]
@@ -327,7 +328,7 @@ test "a snapshot that's torn or gone isn't reused, and nothing is deleted for it
 test "a whole file with the wrong notes isn't reused" {
   var network = Network.new(1)
   var phone = phone_with(["a"], edit network)
-  name = names.parse("snapshots/laptop/1/phone=1") else panic("a device could write this path")
+  name = named("snapshots/laptop/1/phone=1")
   _ = network.send("vandal", :put(name.path(), files.encode(name, Notes {})))
   phone.run(:compact, edit network)
   expect network.paths() == ["snapshots/phone/2/phone=1"] and network.newcomer_texts() == ["a=1"]

@@ -1,7 +1,5 @@
 import codec
-import ./names
-
-fn named(path: Str) -> Name { names.parse(path) else panic("the test's path is valid") }
+import ./names { named }
 
 fn notes_of(edits: [(Text, Text?)]) -> Notes {
   var notes = Notes {}

@@ -1,6 +1,4 @@
-import ./names
-
-fn named(path: Str) -> Name { names.parse(path) else panic("the test's path is valid") }
+import ./names { named }
 
 // The phone's file number n holds one note, whose title is n.
 fn notes_of(numbers: [Int]) -> Notes {

@@ -1,8 +1,13 @@
-fn named(path: Str) -> Name { parse(path) else panic("the test's path is valid") }
+// Other modules' tests use these two as well.
+pub fn named(path: Str) -> Name { parse(path) else panic("a device could write this path") }
+
+pub fn snapshot_named(path: Str) -> SnapshotName {
+  :snapshot(snapshot) = named(path) else panic("this path is a snapshot's")
+  snapshot
+}
 
 fn supersedes(snapshot_path: Str, path: Str) -> Bool {
-  :snapshot(snapshot) = named(snapshot_path) else panic("the test's path is a snapshot's")
-  snapshot.supersedes(named(path))
+  snapshot_named(snapshot_path).supersedes(named(path))
 }
 
 test "a path reads as its name" {

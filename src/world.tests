@@ -3,7 +3,7 @@
 import random
 import ./files
 import ./model { ChangeFile, Model, Snapshot, Texts }
-import ./names { Name }
+import ./names { Name, named }
 import ./network { Fault, Lag, Mishap }
 import ./notes { Notes }
 import ./requests { Operation }
@@ -196,10 +196,6 @@ fn Audit.run(edit self, command: Command) {
   }
 
   if @world.network.storage.files != files_before { @check_storage(files_before.keys()) }
-}
-
-fn named(path: Str) -> Name {
-  names.parse(path) else panic("devices only write paths that parse")
 }
 
 fn change_files_in(name: Name) -> List<ChangeFile> {
