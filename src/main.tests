@@ -9,6 +9,17 @@ fn expect_output(arguments: Str, script: Str, output: Str) {
   expect run_command(arguments, input: script) == CommandResult { stdout: "{output}\n" }
 }
 
+// The trace of a phone that has made one edit, and compacts on empty storage.
+const first_compaction = """
+  1: phone list -> 0 files
+  2: phone put changes/phone/1/try-1 -> done
+  3: phone get changes/phone/1/try-1 -> found
+  4: phone put snapshots/phone/1/phone=1 -> done
+  5: phone get snapshots/phone/1/phone=1 -> found
+  6: phone list -> 2 files
+  7: phone delete changes/phone/1/try-1 -> done
+  """
+
 test "the report has notes, conflicts, missing files, unconfirmed edits and storage"
     with scenarios {
   script = """
@@ -107,13 +118,7 @@ test "a snapshot that's reused stays for a sync that has listed it" with scenari
     finish tablet
     """
   output = """
-    1: phone list -> 0 files
-    2: phone put changes/phone/1/try-1 -> done
-    3: phone get changes/phone/1/try-1 -> found
-    4: phone put snapshots/phone/1/phone=1 -> done
-    5: phone get snapshots/phone/1/phone=1 -> found
-    6: phone list -> 2 files
-    7: phone delete changes/phone/1/try-1 -> done
+    {first_compaction}
     8: tablet list -> 1 file
     9: phone list -> 1 file
     10: phone list -> 1 file
@@ -146,13 +151,7 @@ test "a sync lists again for a snapshot that was replaced under it" with scenari
     finish tablet
     """
   output = """
-    1: phone list -> 0 files
-    2: phone put changes/phone/1/try-1 -> done
-    3: phone get changes/phone/1/try-1 -> found
-    4: phone put snapshots/phone/1/phone=1 -> done
-    5: phone get snapshots/phone/1/phone=1 -> found
-    6: phone list -> 2 files
-    7: phone delete changes/phone/1/try-1 -> done
+    {first_compaction}
     8: tablet list -> 1 file
     9: phone list -> 0 files
     10: phone put snapshots/phone/2/phone=1 -> done
@@ -189,13 +188,7 @@ test "a compaction's sync tries again too, and a failed listing isn't one of its
     finish tablet
     """
   output = """
-    1: phone list -> 0 files
-    2: phone put changes/phone/1/try-1 -> done
-    3: phone get changes/phone/1/try-1 -> found
-    4: phone put snapshots/phone/1/phone=1 -> done
-    5: phone get snapshots/phone/1/phone=1 -> found
-    6: phone list -> 2 files
-    7: phone delete changes/phone/1/try-1 -> done
+    {first_compaction}
     8: tablet list -> 1 file
     9: tablet get snapshots/phone/1/phone=1 -> found [tear]
     10: tablet list -> failed [drop]
@@ -376,13 +369,7 @@ test "compacting again with no edits takes just two listings" with scenarios {
     compact phone
     """
   output = """
-    1: phone list -> 0 files
-    2: phone put changes/phone/1/try-1 -> done
-    3: phone get changes/phone/1/try-1 -> found
-    4: phone put snapshots/phone/1/phone=1 -> done
-    5: phone get snapshots/phone/1/phone=1 -> found
-    6: phone list -> 2 files
-    7: phone delete changes/phone/1/try-1 -> done
+    {first_compaction}
     8: phone list -> 1 file
     9: phone list -> 1 file
     10: phone list -> 1 file
@@ -407,13 +394,7 @@ test "other devices reuse a snapshot, and download it only once" with scenarios 
     compact tablet
     """
   output = """
-    1: phone list -> 0 files
-    2: phone put changes/phone/1/try-1 -> done
-    3: phone get changes/phone/1/try-1 -> found
-    4: phone put snapshots/phone/1/phone=1 -> done
-    5: phone get snapshots/phone/1/phone=1 -> found
-    6: phone list -> 2 files
-    7: phone delete changes/phone/1/try-1 -> done
+    {first_compaction}
     8: tablet list -> 1 file
     9: tablet get snapshots/phone/1/phone=1 -> found
     10: laptop list -> 1 file
@@ -502,13 +483,7 @@ test "reusing a snapshot uses up no generation, and new changes call for a new o
     compact phone
     """
   output = """
-    1: phone list -> 0 files
-    2: phone put changes/phone/1/try-1 -> done
-    3: phone get changes/phone/1/try-1 -> found
-    4: phone put snapshots/phone/1/phone=1 -> done
-    5: phone get snapshots/phone/1/phone=1 -> found
-    6: phone list -> 2 files
-    7: phone delete changes/phone/1/try-1 -> done
+    {first_compaction}
     8: laptop list -> 1 file
     9: laptop get snapshots/phone/1/phone=1 -> found
     10: laptop list -> 1 file
@@ -558,13 +533,7 @@ test "a snapshot that the listing left out isn't reused, and the later one is ne
     compact phone
     """
   output = """
-    1: phone list -> 0 files
-    2: phone put changes/phone/1/try-1 -> done
-    3: phone get changes/phone/1/try-1 -> found
-    4: phone put snapshots/phone/1/phone=1 -> done
-    5: phone get snapshots/phone/1/phone=1 -> found
-    6: phone list -> 2 files
-    7: phone delete changes/phone/1/try-1 -> done
+    {first_compaction}
     8: phone list -> 0 files
     9: phone put snapshots/phone/2/phone=1 -> done
     10: phone get snapshots/phone/2/phone=1 -> found
@@ -662,13 +631,7 @@ test "files beyond a gap don't call for a new snapshot, and they stay" with scen
     compact laptop
     """
   output = """
-    1: phone list -> 0 files
-    2: phone put changes/phone/1/try-1 -> done
-    3: phone get changes/phone/1/try-1 -> found
-    4: phone put snapshots/phone/1/phone=1 -> done
-    5: phone get snapshots/phone/1/phone=1 -> found
-    6: phone list -> 2 files
-    7: phone delete changes/phone/1/try-1 -> done
+    {first_compaction}
     8: phone list -> 1 file
     9: phone put changes/phone/2/try-1 -> done
     10: phone get changes/phone/2/try-1 -> found
@@ -709,13 +672,7 @@ test "a compaction reuses a snapshot from its sync's last listing" with scenario
     finish tablet
     """
   output = """
-    1: phone list -> 0 files
-    2: phone put changes/phone/1/try-1 -> done
-    3: phone get changes/phone/1/try-1 -> found
-    4: phone put snapshots/phone/1/phone=1 -> done
-    5: phone get snapshots/phone/1/phone=1 -> found
-    6: phone list -> 2 files
-    7: phone delete changes/phone/1/try-1 -> done
+    {first_compaction}
     8: tablet list -> 1 file
     9: phone list -> 1 file
     10: phone put changes/phone/2/try-1 -> done
@@ -757,25 +714,27 @@ test "edits to different lines merge, until a write replaces the rivals" with sc
     sync phone
     sync laptop
     """
+  before = """
+    1 note
+      "list" = "oat milk\\n6 eggs\\ntea\\njam\\nbread" (merged from laptop, phone)
+      missing files: none
+    """
+  after = """
+    1 note
+      "list" = "oat milk\\n6 eggs\\njam\\nbread"
+      missing files: none
+    """
   output = """
     == report at tick 15
-    phone: 1 note
-      "list" = "oat milk\\n6 eggs\\ntea\\njam\\nbread" (merged from laptop, phone)
-      missing files: none
-    laptop: 1 note
-      "list" = "oat milk\\n6 eggs\\ntea\\njam\\nbread" (merged from laptop, phone)
-      missing files: none
+    phone: {before}
+    laptop: {before}
     storage: 3 files
       changes/laptop/1/try-1
       changes/phone/1/try-1
       changes/phone/2/try-1
     == report at tick 20
-    phone: 1 note
-      "list" = "oat milk\\n6 eggs\\njam\\nbread"
-      missing files: none
-    laptop: 1 note
-      "list" = "oat milk\\n6 eggs\\njam\\nbread"
-      missing files: none
+    phone: {after}
+    laptop: {after}
     storage: 4 files
       changes/laptop/1/try-1
       changes/phone/1/try-1
@@ -807,20 +766,18 @@ test "merges apply removals, pair off changes, and never combine added lines" wi
     sync phone laptop
     sync phone laptop
     """
+  notes = """
+    4 notes
+      "both" = "a\\nC\\nE" (merged from laptop, phone)
+      "empty" = "" (merged from laptop, phone)
+      "pairs" = "a\\nX\\nC\\nd" (merged from laptop, phone)
+      "twice" = "A\\nb\\nnew\\nnew\\n" (merged from laptop, phone)
+      missing files: none
+    """
   output = """
     == report at tick 15
-    phone: 4 notes
-      "both" = "a\\nC\\nE" (merged from laptop, phone)
-      "empty" = "" (merged from laptop, phone)
-      "pairs" = "a\\nX\\nC\\nd" (merged from laptop, phone)
-      "twice" = "A\\nb\\nnew\\nnew\\n" (merged from laptop, phone)
-      missing files: none
-    laptop: 4 notes
-      "both" = "a\\nC\\nE" (merged from laptop, phone)
-      "empty" = "" (merged from laptop, phone)
-      "pairs" = "a\\nX\\nC\\nd" (merged from laptop, phone)
-      "twice" = "A\\nb\\nnew\\nnew\\n" (merged from laptop, phone)
-      missing files: none
+    phone: {notes}
+    laptop: {notes}
     storage: 3 files
       changes/laptop/1/try-1
       changes/phone/1/try-1
@@ -846,18 +803,24 @@ test "two changes of one line conflict, and the write that settles that starts a
     sync phone tablet
     sync phone laptop tablet
     """
+  before = """
+    1 note
+      "list" has a conflict
+        from laptop: "soy milk\\neggs\\ntea\\njam"
+        from phone: "oat milk\\neggs\\ntea"
+      missing files: none
+    """
+  after = """
+    1 note
+      "list" has a conflict
+        from phone: "oat milk\\neggs\\ntea\\njam"
+        from tablet: "milk\\n6 eggs\\ntea"
+      missing files: none
+    """
   output = """
     == report at tick 17
-    phone: 1 note
-      "list" has a conflict
-        from laptop: "soy milk\\neggs\\ntea\\njam"
-        from phone: "oat milk\\neggs\\ntea"
-      missing files: none
-    laptop: 1 note
-      "list" has a conflict
-        from laptop: "soy milk\\neggs\\ntea\\njam"
-        from phone: "oat milk\\neggs\\ntea"
-      missing files: none
+    phone: {before}
+    laptop: {before}
     tablet: 1 note
       "list" = "milk\\neggs\\ntea"
       missing files: none
@@ -867,21 +830,9 @@ test "two changes of one line conflict, and the write that settles that starts a
       changes/phone/1/try-1
       changes/phone/2/try-1
     == report at tick 32
-    phone: 1 note
-      "list" has a conflict
-        from phone: "oat milk\\neggs\\ntea\\njam"
-        from tablet: "milk\\n6 eggs\\ntea"
-      missing files: none
-    laptop: 1 note
-      "list" has a conflict
-        from phone: "oat milk\\neggs\\ntea\\njam"
-        from tablet: "milk\\n6 eggs\\ntea"
-      missing files: none
-    tablet: 1 note
-      "list" has a conflict
-        from phone: "oat milk\\neggs\\ntea\\njam"
-        from tablet: "milk\\n6 eggs\\ntea"
-      missing files: none
+    phone: {after}
+    laptop: {after}
+    tablet: {after}
     storage: 5 files
       changes/laptop/1/try-1
       changes/phone/1/try-1
@@ -912,17 +863,16 @@ test "rivals merge however many writes, crashes and compactions lie behind them"
     devices tablet
     sync tablet
     """
+  notes = """
+    1 note
+      "plan" = "Monday\\ntue: dentist at 3\\nthu\\nfri\\nsat" (merged from laptop, phone)
+      missing files: none
+    """
   output = """
     == report at tick 42
-    phone: 1 note
-      "plan" = "Monday\\ntue: dentist at 3\\nthu\\nfri\\nsat" (merged from laptop, phone)
-      missing files: none
-    laptop: 1 note
-      "plan" = "Monday\\ntue: dentist at 3\\nthu\\nfri\\nsat" (merged from laptop, phone)
-      missing files: none
-    tablet: 1 note
-      "plan" = "Monday\\ntue: dentist at 3\\nthu\\nfri\\nsat" (merged from laptop, phone)
-      missing files: none
+    phone: {notes}
+    laptop: {notes}
+    tablet: {notes}
     storage: 1 file
       snapshots/laptop/4/laptop=1,phone=4
     """
@@ -946,16 +896,21 @@ test "three rivals merge, and a write over a merge can merge in its turn" with s
     compact laptop
     sync phone tablet
     """
+  before = """
+    1 note
+      "list" = "A\\nb\\nC\\nd\\ne" (merged from laptop, phone)
+      missing files: none
+      unseen files: changes/tablet/1
+    """
+  after = """
+    1 note
+      "list" = "A\\nB\\nC\\nd\\nE" (merged from laptop, tablet)
+      missing files: none
+    """
   output = """
     == report at tick 22
-    phone: 1 note
-      "list" = "A\\nb\\nC\\nd\\ne" (merged from laptop, phone)
-      missing files: none
-      unseen files: changes/tablet/1
-    laptop: 1 note
-      "list" = "A\\nb\\nC\\nd\\ne" (merged from laptop, phone)
-      missing files: none
-      unseen files: changes/tablet/1
+    phone: {before}
+    laptop: {before}
     tablet: 1 note
       "list" = "A\\nb\\nC\\nd\\nE" (merged from laptop, phone, tablet)
       missing files: none
@@ -965,15 +920,9 @@ test "three rivals merge, and a write over a merge can merge in its turn" with s
       changes/phone/2/try-1
       changes/tablet/1/try-1
     == report at tick 38
-    phone: 1 note
-      "list" = "A\\nB\\nC\\nd\\nE" (merged from laptop, tablet)
-      missing files: none
-    laptop: 1 note
-      "list" = "A\\nB\\nC\\nd\\nE" (merged from laptop, tablet)
-      missing files: none
-    tablet: 1 note
-      "list" = "A\\nB\\nC\\nd\\nE" (merged from laptop, tablet)
-      missing files: none
+    phone: {after}
+    laptop: {after}
+    tablet: {after}
     storage: 1 file
       snapshots/laptop/1/laptop=2,phone=2,tablet=1
     """
@@ -1003,49 +952,39 @@ test "rivals from different fresh starts conflict, unless they're identical" wit
     sync phone laptop
     sync phone laptop
     """
+  before = """
+    3 notes
+      "made" has a conflict
+        from laptop: "a\\nb\\nc"
+        from phone: "a\\nb"
+      "same" = "a\\nb\\nc"
+      "saved" = "a\\nB"
+      missing files: none
+    """
+  after = """
+    3 notes
+      "made" has a conflict
+        from laptop: "a\\nb\\nc"
+        from phone: "a\\nb"
+      "same" has a conflict
+        from laptop: "a\\nb\\nC"
+        from phone: "A\\nb\\nc"
+      "saved" has a conflict
+        from laptop: "a\\nB\\nc"
+        from phone: "A\\nB"
+      missing files: none
+    """
   output = """
     == report at tick 15
-    phone: 3 notes
-      "made" has a conflict
-        from laptop: "a\\nb\\nc"
-        from phone: "a\\nb"
-      "same" = "a\\nb\\nc"
-      "saved" = "a\\nB"
-      missing files: none
-    laptop: 3 notes
-      "made" has a conflict
-        from laptop: "a\\nb\\nc"
-        from phone: "a\\nb"
-      "same" = "a\\nb\\nc"
-      "saved" = "a\\nB"
-      missing files: none
+    phone: {before}
+    laptop: {before}
     storage: 3 files
       changes/laptop/1/try-1
       changes/phone/1/try-1
       changes/phone/2/try-1
     == report at tick 25
-    phone: 3 notes
-      "made" has a conflict
-        from laptop: "a\\nb\\nc"
-        from phone: "a\\nb"
-      "same" has a conflict
-        from laptop: "a\\nb\\nC"
-        from phone: "A\\nb\\nc"
-      "saved" has a conflict
-        from laptop: "a\\nB\\nc"
-        from phone: "A\\nB"
-      missing files: none
-    laptop: 3 notes
-      "made" has a conflict
-        from laptop: "a\\nb\\nc"
-        from phone: "a\\nb"
-      "same" has a conflict
-        from laptop: "a\\nb\\nC"
-        from phone: "A\\nb\\nc"
-      "saved" has a conflict
-        from laptop: "a\\nB\\nc"
-        from phone: "A\\nB"
-      missing files: none
+    phone: {after}
+    laptop: {after}
     storage: 5 files
       changes/laptop/1/try-1
       changes/laptop/2/try-1
@@ -1077,6 +1016,10 @@ test "rivals merge without the files before them, and a deletion replaces them a
     sync tablet
     sync phone laptop
     """
+  after = """
+    0 notes
+      missing files: none
+    """
   output = """
     == report at tick 18
     phone: 1 note
@@ -1095,12 +1038,9 @@ test "rivals merge without the files before them, and a deletion replaces them a
       changes/phone/2/try-1
       changes/phone/3/try-1
     == report at tick 29
-    phone: 0 notes
-      missing files: none
-    laptop: 0 notes
-      missing files: none
-    tablet: 0 notes
-      missing files: none
+    phone: {after}
+    laptop: {after}
+    tablet: {after}
     storage: 5 files
       changes/laptop/1/try-1
       changes/phone/1/try-1
