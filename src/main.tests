@@ -106,6 +106,52 @@ test "a trace shows each request, with what went wrong" with scenarios {
   with_tool(() => expect_output("--trace", script, output))
 }
 
+test "files with a changed line and a deletion take exactly these bytes" with scenarios {
+  script = """
+    devices phone
+    write phone list "milk\\neggs"
+    write phone idea boat
+    sync phone
+    write phone list "oat milk\\neggs"
+    delete phone idea
+    fault phone put delay 20
+    compact phone
+    report
+    wait 20
+    """
+  output = """
+    1: phone list -> 0 files
+    2: phone put changes/phone/1/try-1 -> done
+    3: phone get changes/phone/1/try-1 -> 130 bytes
+    4: phone list -> 1 file
+    5: phone put changes/phone/2/try-1 -> failed [delay]
+    6: phone get changes/phone/2/try-1 -> not found
+    7: phone put changes/phone/2/try-2 -> done
+    8: phone get changes/phone/2/try-2 -> 159 bytes
+    9: phone put snapshots/phone/1/phone=2 -> done
+    10: phone get snapshots/phone/1/phone=2 -> 164 bytes
+    11: phone list -> 3 files
+    12: phone delete changes/phone/1/try-1 -> done
+    13: phone delete changes/phone/2/try-2 -> done
+    == report at tick 13
+    phone: 1 note
+      "list" = "oat milk\\neggs"
+      missing files: none
+    storage: 1 file, 164 bytes (peak 453 bytes)
+      snapshots/phone/1/phone=2: 164 bytes
+    network: 1 request still to arrive
+    25: phone put changes/phone/2/try-1 arrives late
+    == report at tick 33
+    phone: 1 note
+      "list" = "oat milk\\neggs"
+      missing files: none
+    storage: 2 files, 323 bytes (peak 453 bytes)
+      changes/phone/2/try-1: 159 bytes
+      snapshots/phone/1/phone=2: 164 bytes
+    """
+  with_tool(() => expect_output("--trace", script, output))
+}
+
 test "a seed always gives the same run" with scenarios {
   script = "devices a b\nfaults 50\nlag 0 9\nwrite a list milk\ncompact a b\ncompact a b"
   with_tool(() => {

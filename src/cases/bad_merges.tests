@@ -172,6 +172,62 @@ test "a line is only missed if all three rivals have it" with scenarios {
   with_tool(() => expect_output("--no-sizes", script, output))
 }
 
+test "rivals conflict if their merge would lack a landmark" with scenarios {
+  script = """
+    devices phone laptop
+    write phone list "milk\\neggs"
+    sync phone
+    sync laptop
+    write phone list "milk\\n6 eggs"
+    write laptop list "milk\\n6 eggs"
+    sync phone laptop
+    write phone list milk
+    write laptop list milk
+    sync phone laptop
+    report
+    write phone list "oat milk\\n6 eggs"
+    write laptop list "milk\\n6 eggs\\ntea"
+    sync phone laptop
+    sync phone laptop
+    """
+  after = """
+    1 note
+      "list" has a conflict
+        from laptop: "milk\\n6 eggs\\ntea"
+        from phone: "oat milk\\n6 eggs"
+      missing files: none
+    """
+  output = """
+    == report at tick 19
+    phone: 1 note
+      "list" = "milk\\n6 eggs" (merged from laptop, phone)
+      missing files: none
+      unseen files: changes/laptop/2
+    laptop: 1 note
+      "list" = "milk\\n6 eggs" (merged from laptop, phone)
+      missing files: none
+      unseen files: changes/phone/3
+    storage: 5 files
+      changes/laptop/1/try-1
+      changes/laptop/2/try-1
+      changes/phone/1/try-1
+      changes/phone/2/try-1
+      changes/phone/3/try-1
+    == report at tick 31
+    phone: {after}
+    laptop: {after}
+    storage: 7 files
+      changes/laptop/1/try-1
+      changes/laptop/2/try-1
+      changes/laptop/3/try-1
+      changes/phone/1/try-1
+      changes/phone/2/try-1
+      changes/phone/3/try-1
+      changes/phone/4/try-1
+    """
+  with_tool(() => expect_output("--no-sizes", script, output))
+}
+
 test "rivals conflict if their merge would swap two lines that nobody moved" with scenarios {
   script = """
     devices phone laptop

@@ -1,7 +1,7 @@
 // Scripts with odd titles and texts, and scripts with mistakes.
 import json { quote }
 import server/scenarios { CommandResult, run_command, write_file }
-import ../main { with_tool }
+import ../main { expect_output, with_tool }
 import ../report
 
 fn expect_note_after_compaction(title: Str, text: Str) {
@@ -55,6 +55,34 @@ test "no line of output has a character that's unsafe to print" with scenarios {
     expect ["has no note", " = ", "unconfirmed", "from a"].all(line => output.contains(line))
     expect output.replace("\n", "").char_list().count(char => char.is_unsafe_to_print()) == 0
   })
+}
+
+test "a script may have a byte order mark, CR LF, tabs and comments" with scenarios {
+  script = [
+    "\u{feff}# Written on another system.",
+    "devices phone laptop",
+    "",
+    "write\tphone \"to do\" \"a # b\"  # a comment",
+    "sync phone",
+    `delete laptop "to do"`,
+    `write laptop "\u202eodd" "\u001b[2J"`,
+    "",
+  ].join("\r\n")
+  output = """
+    laptop has no note "to do", so it deleted nothing
+    == report at tick 3
+    phone: 1 note
+      "to do" = "a # b"
+      missing files: none
+    laptop: 1 note
+      "\\u202eodd" = "\\u001b[2J"
+      unconfirmed edits: "\\u202eodd"
+      missing files: none
+      unseen files: changes/phone/1
+    storage: 1 file
+      changes/phone/1/try-1
+    """
+  with_tool(() => expect_output("--no-sizes", script, output))
 }
 
 test "nothing runs if the script has a mistake or can't be read" with scenarios {

@@ -353,3 +353,39 @@ test "rivals merge without the files before them, and a deletion replaces them a
     """
   with_tool(() => expect_output("--no-sizes", script, output))
 }
+
+test "rivals merge though two are identical, or they've survived a deletion" with scenarios {
+  script = """
+    devices phone laptop tablet
+    write phone list milk
+    write phone plan "mon\\ntue"
+    sync phone
+    sync laptop tablet
+    write phone list "milk\\neggs"
+    write laptop list "milk\\neggs"
+    write tablet list "oat milk"
+    write phone plan "Monday\\ntue"
+    write laptop plan mon
+    delete tablet plan
+    sync phone laptop tablet
+    sync phone laptop tablet
+    """
+  notes = """
+    2 notes
+      "list" = "oat milk\\neggs\\neggs" (merged from laptop, phone, tablet)
+      "plan" = "Monday" (merged from laptop, phone)
+      missing files: none
+    """
+  output = """
+    == report at tick 25
+    phone: {notes}
+    laptop: {notes}
+    tablet: {notes}
+    storage: 4 files
+      changes/laptop/1/try-1
+      changes/phone/1/try-1
+      changes/phone/2/try-1
+      changes/tablet/1/try-1
+    """
+  with_tool(() => expect_output("--no-sizes", script, output))
+}

@@ -369,3 +369,48 @@ test "a snapshot that's reused stays for a sync that has listed it" with scenari
     """
   with_tool(() => expect_output("--trace --no-sizes", script, output))
 }
+
+test "a torn snapshot is replaced, and its writer then reuses the new one" with scenarios {
+  script = """
+    devices phone laptop
+    write phone list milk
+    sync phone
+    sync laptop
+    fault phone put tear
+    start compact phone
+    step phone 2
+    crash phone
+    compact laptop
+    compact phone
+    """
+  output = """
+    1: phone list -> 0 files
+    2: phone put changes/phone/1/try-1 -> done
+    3: phone get changes/phone/1/try-1 -> found
+    4: laptop list -> 1 file
+    5: laptop get changes/phone/1/try-1 -> found
+    6: phone list -> 1 file
+    7: phone put snapshots/phone/1/phone=1 -> done [tear]
+    7: phone crashes
+    8: laptop list -> 2 files
+    9: laptop get snapshots/phone/1/phone=1 -> found
+    10: laptop put snapshots/laptop/2/phone=1 -> done
+    11: laptop get snapshots/laptop/2/phone=1 -> found
+    12: laptop list -> 3 files
+    13: laptop delete changes/phone/1/try-1 -> done
+    14: laptop delete snapshots/phone/1/phone=1 -> done
+    15: phone list -> 1 file
+    16: phone get snapshots/laptop/2/phone=1 -> found
+    17: phone list -> 1 file
+    == report at tick 17
+    phone: 1 note
+      "list" = "milk"
+      missing files: none
+    laptop: 1 note
+      "list" = "milk"
+      missing files: none
+    storage: 1 file
+      snapshots/laptop/2/phone=1
+    """
+  with_tool(() => expect_output("--trace --no-sizes", script, output))
+}
