@@ -1,8 +1,9 @@
 // Runs random scripts, and checks the rules in NOTES.md after every request. What to expect comes
-// from model.tests, and not from the devices' merge or their rule for which file supersedes which.
+// from model.tests and job_model.tests, and not from the rules that the devices follow.
 import random
 import ./files
-import ./model { ChangeFile, Model, Snapshot, Texts }
+import ./job_model { JobModel, Snapshot }
+import ./model { ChangeFile, Model, Texts }
 import ./names { Name, named }
 import ./network { Fault, Lag, Mishap }
 import ./notes { Notes }
@@ -30,19 +31,24 @@ type Audit {
   world: World,
   titles: [Text; 3],
   model: Model = Model.new(),
-  uploads: Map<Text, List<u8>> = Map(),  // what the devices meant to put
+  job_models: Map<Text, JobModel> = Map(),  // by device
+  uploads: Map<Text, List<u8>> = Map(),     // what the devices meant to put
   ever_stored: Map<Text, List<u8>> = Map(),
   change_files: Map<ChangeFile, Notes> = Map(),  // each that has ever been in storage, whole
-  syncing: Map<Text, Goal> = Map(),              // the jobs whose sync isn't over
   deletions: Int = 0,
 }
 
 fn Audit.new(titles: [Text; 3], seed: Int, fault_rate: Int, lag: Ticks) -> Audit {
-  var world = World.new(seed)
-  _ = world.run(:add_devices(Who.all.map(who => copy who.name)))
-  _ = world.run(:faults(fault_rate))
-  _ = world.run(:lag(Lag { least: 0, most: lag }))
-  Audit { world, titles }
+  var audit = Audit { world: World.new(seed), titles }
+  for who in Who.all { audit.add_device(who.name) }
+  audit.run(:faults(fault_rate))
+  audit.run(:lag(Lag { least: 0, most: lag }))
+  audit
+}
+
+fn Audit.add_device(edit self, name: Str) {
+  @job_models[name] = JobModel.new(name)
+  @run(:add_devices([name]))
 }
 
 fn stored_texts(notes: Notes) -> Texts {
@@ -87,8 +93,7 @@ fn Audit.act(edit self, action: Action) {
 }
 
 fn Audit.start(edit self, device: Str, goal: Goal) {
-  @model.start_reading(device)
-  @syncing[device] = goal
+  @job_models[device].start(compacts: goal is :compact)
   @run(:start(goal, [device]))
 }
 
@@ -97,24 +102,26 @@ fn Audit.step(edit self, device: Str) {
   request = @world.devices[device].request() else panic("the device is busy")
   reply = @coming_reply(device, request)
   if reply is :listing(paths) {
-    @model.list(device, paths.flat_map(path => change_files_in(named(path))))
-    @model.list_snapshots(device, paths.filter_map(path => snapshot_at(path)))
+    files = paths.flat_map(path => change_files_in(named(path)))
+    @job_models[device].list(files, paths.filter_map(path => snapshot_at(path)))
   } else if request is :get(path) and reply == :contents(@uploads[path]) {
     @model.download(device, change_files_in(named(path)))
-    @model.get_whole(device, path)
+    @job_models[device].download(path, change_files_in(named(path)))
   } else if request is :get(path) and reply is not :failed {
-    @model.lose(device, change_files_in(named(path)))
+    @job_models[device].lose(change_files_in(named(path)))
   }
 
   @run(:step(device, 1))
-  if @model.is_reading(device) { @check_reading(device, request, reply) }
-  has_synced = not @model.is_reading(device) and @world.devices[device].unsent().is_empty()
-  if has_synced and @syncing.swap_remove(device) is some(goal) { @check_after_sync(device, goal) }
+  if @job_models[device].job.phase is :reading { @check_reading(device, request, reply) }
+  if @job_models[device].job.phase is :sending and @world.devices[device].unsent().is_empty() {
+    @check_after_sync(device)
+  }
+
   if @world.devices[device].request() is some(:put(path, contents)) {
     // No name is used twice.
     expect @uploads.put(path, contents) is none
     if named(path) is :changes(file) { @model.upload((copy file.author, Int(file.number))) }
-    if snapshot_at(path) is some(own) { @model.meet_generation(device, own.generation) }
+    if snapshot_at(path) is some(own) { @job_models[device].meet_generation(own.generation) }
   }
 
   // A job that gives up on its snapshot has already named the next try, which it never puts.
@@ -122,7 +129,7 @@ fn Audit.step(edit self, device: Str) {
       and reply is not :failed
       and request is :get(path)
       and snapshot_at(path) is some(own) {
-    @model.meet_generation(device, own.generation + 1)
+    @job_models[device].meet_generation(own.generation + 1)
   }
 }
 
@@ -133,34 +140,36 @@ fn Audit.check_reading(edit self, name: Str, request: Request, reply: Reply) {
   if reply is :failed {
     expect next == request or device.activity is :gave_up(_)
   } else if next is some(:get(path))
-      and not @model.has_downloaded(name, change_files_in(named(path))) {
+      and not @job_models[name].has_downloaded(change_files_in(named(path))) {
     return
-  } else if @model.lists_again(name) {
+  } else if @job_models[name].lists_again() {
     expect next is some(:list)
   } else {
     // Rule 7: it has read its last listing's files, or had three listings.
-    expect @model.may_stop_reading(name)
+    expect @job_models[name].may_end_reading()
 
     // Rule 8: whatever it couldn't read, it goes on to send its edits.
     expect device.activity is not :gave_up(_)
     expect device.unsent().is_empty()
       or (next is some(:put(path, _)) and named(path) is :changes(_))
-    @model.stop_reading(name)
+    @job_models[name].end_reading()
   }
 }
 
 // Checks that a compaction uploads a snapshot just if its sync's last listing had none to reuse.
-fn Audit.check_after_sync(self, name: Str, goal: Goal) {
+fn Audit.check_after_sync(edit self, name: Str) {
+  @job_models[name].end_sync()
   next = @world.devices[name].request()
-  if goal is :sync or @model.coverable(name).is_empty() {
+  if not @job_models[name].job.compacts or @job_models[name].coverable().is_empty() {
     expect next is none
-  } else if @model.reused_by(name) is some(path) {
-    expect next == if @model.has_had_whole(name, path) { Request.list } else { Request.get(path) }
+  } else if @job_models[name].reused() is some(path) {
+    expect next
+      == if @job_models[name].has_had_whole(path) { Request.list } else { Request.get(path) }
   } else {
     expect next is some(:put(path, _))
       and snapshot_at(path) is some(own)
-      and own.files == @model.coverable(name)
-      and own.generation == @model.generation_of(name) + 1
+      and own.files == @job_models[name].coverable()
+      and own.generation == @job_models[name].generation + 1
   }
 }
 
@@ -192,7 +201,7 @@ fn Audit.run(edit self, command: Command) {
   // It's missing just the files that any of its listings has hinted at, and that it hasn't read.
   for name, device in @world.devices {
     missing = device.missing().map(file => (copy file.author, Int(file.number)))
-    expect Set.of(missing) == @model.missed_by(name)
+    expect Set.of(missing) == @job_models[name].missing()
   }
 
   if @world.network.storage.files != files_before { @check_storage(files_before.keys()) }
@@ -258,7 +267,7 @@ fn Audit.settle(edit self) {
   @wait(300)
   for who in Who.all { @complete(who.name, :sync) }
   @complete("a", :compact)
-  @run(:add_devices(["newcomer"]))
+  @add_device("newcomer")
   @complete("newcomer", :sync)
 
   // Rules 5 and 6: everyone has just the texts that nobody replaced, and shows the same.
