@@ -8,6 +8,9 @@ pub data Snapshot { path: Text, author: Text, generation: Int, files: Set<Change
 // How far the sync has got that every job begins with.
 pub type Phase = reading | sending | synced
 
+// What a job does once its sync is over.
+pub type AfterSync = stop | put_snapshot | verify(path: Text) | list
+
 // `listed` is what the files in its sync's latest listing cover, and `lost` is what those of them
 // that were gone or damaged cover.
 pub data Job {
@@ -25,7 +28,7 @@ pub type JobModel {
   downloaded: Set<ChangeFile> = Set(),
   had_whole: Set<Text> = Set(),      // the paths that it has downloaded
   snapshots: List<Snapshot> = [],    // in its latest listing
-  pub readonly generation: Int = 0,  // the latest that it has listed or put
+  pub readonly generation: Int = 0,  // the latest that it has listed or named
 }
 
 pub fn JobModel.new(device: Str) -> JobModel { JobModel { device } }
@@ -34,20 +37,25 @@ pub fn JobModel.start(edit self, compacts: Bool) { @job = Job { compacts, phase:
 
 pub fn JobModel.end_reading(edit self) { @job.phase = :sending }
 
-pub fn JobModel.end_sync(edit self) { @job.phase = :synced }
+pub fn JobModel.end_sync(edit self) -> AfterSync {
+  @job.phase = :synced
+  if not @job.compacts or @coverable().is_empty() { return :stop }
+  if @reused() is some(path) {
+    return if @had_whole.has(path) { :list } else { :verify(path) }
+  }
+
+  @generation += 1
+  :put_snapshot
+}
 
 // `files` are the change files that the listing's files cover.
 pub fn JobModel.list(edit self, files: [ChangeFile], snapshots: [Snapshot]) {
   @hinted.add_all(with_earlier(files))
   @snapshots = snapshots
-  for snapshot in snapshots { @meet_generation(snapshot.generation) }
+  for snapshot in snapshots { @generation = max(@generation, snapshot.generation) }
   if @job.phase is :reading {
     @job = Job { ..@job, listings: @job.listings + 1, listed: files, lost: [] }
   }
-}
-
-pub fn JobModel.meet_generation(edit self, generation: Int) {
-  @generation = max(@generation, generation)
 }
 
 pub fn JobModel.download(edit self, path: Str, files: [ChangeFile]) {
@@ -57,10 +65,12 @@ pub fn JobModel.download(edit self, path: Str, files: [ChangeFile]) {
 
 // A file that covers these was gone or damaged.
 pub fn JobModel.lose(edit self, files: [ChangeFile]) {
-  if @job.phase is :reading { @job.lost.extend(files) }
+  match @job.phase {
+    :reading => @job.lost.extend(files)
+    :sending => {}
+    :synced => @generation += 1  // It names a new snapshot, even if it then gives up.
+  }
 }
-
-pub fn JobModel.has_had_whole(self, path: Str) -> Bool { @had_whole.has(path) }
 
 pub fn JobModel.has_downloaded(self, files: [ChangeFile]) -> Bool {
   @downloaded.has_all(Set.of(files))
@@ -83,7 +93,7 @@ pub fn JobModel.coverable(self) -> Set<ChangeFile> {
 }
 
 // The path of the snapshot that a compaction reuses, if its sync is over now.
-pub fn JobModel.reused(self) -> Text? {
+fn JobModel.reused(self) -> Text? {
   wanted = @coverable()
   alike = @snapshots.filter(snapshot => snapshot.files == wanted)
   alike.sorted_by(snapshot => (snapshot.generation, snapshot.author[..])).last()?.path

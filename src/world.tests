@@ -92,84 +92,90 @@ fn Audit.act(edit self, action: Action) {
   }
 }
 
-fn Audit.start(edit self, device: Str, goal: Goal) {
-  @job_models[device].start(compacts: goal is :compact)
-  @run(:start(goal, [device]))
+fn Audit.start(edit self, name: Str, goal: Goal) {
+  @job_models[name].start(compacts: goal is :compact)
+  @run(:start(goal, [name]))
 }
 
-// Has a device make a request, and tells the model what it lists, downloads and will upload.
-fn Audit.step(edit self, device: Str) {
-  request = @world.devices[device].request() else panic("the device is busy")
-  reply = @coming_reply(device, request)
+// Has a device make a request, and checks the one that it means to make next.
+fn Audit.step(edit self, name: Str) {
+  request = @world.devices[name].request() else panic("the device is busy")
+  reply = @coming_reply(name, request)
+  @tell_models(name, request, reply)
+  @run(:step(name, 1))
+  @check_next_request(name, request, reply)
+}
+
+fn Audit.tell_models(edit self, name: Str, request: Request, reply: Reply) {
+  edit expected = @job_models[name]
   if reply is :listing(paths) {
-    files = paths.flat_map(path => change_files_in(named(path)))
-    @job_models[device].list(files, paths.filter_map(path => snapshot_at(path)))
-  } else if request is :get(path) and reply == :contents(@uploads[path]) {
-    @model.download(device, change_files_in(named(path)))
-    @job_models[device].download(path, change_files_in(named(path)))
+    covered = paths.flat_map(path => change_files_in(named(path)))
+    expected.list(covered, paths.filter_map(path => snapshot_at(path)))
   } else if request is :get(path) and reply is not :failed {
-    @job_models[device].lose(change_files_in(named(path)))
+    covered = change_files_in(named(path))
+    if reply == :contents(@uploads[path]) {
+      @model.download(name, covered)
+      expected.download(path, covered)
+    } else {
+      expected.lose(covered)
+    }
   }
+}
 
-  @run(:step(device, 1))
-  if @job_models[device].job.phase is :reading { @check_reading(device, request, reply) }
-  if @job_models[device].job.phase is :sending and @world.devices[device].unsent().is_empty() {
-    @check_after_sync(device)
-  }
-
-  if @world.devices[device].request() is some(:put(path, contents)) {
-    // No name is used twice.
-    expect @uploads.put(path, contents) is none
-    if named(path) is :changes(file) { @model.upload((copy file.author, Int(file.number))) }
-    if snapshot_at(path) is some(own) { @job_models[device].meet_generation(own.generation) }
-  }
-
-  // A job that gives up on its snapshot has already named the next try, which it never puts.
-  if @world.devices[device].activity is :gave_up(_)
-      and reply is not :failed
-      and request is :get(path)
-      and snapshot_at(path) is some(own) {
-    @job_models[device].meet_generation(own.generation + 1)
+// One reply can end both phases of a sync, if there's nothing to send.
+fn Audit.check_next_request(edit self, name: Str, request: Request, reply: Reply) {
+  if @job_models[name].job.phase is :reading { @check_reading(name, request, reply) }
+  if @job_models[name].job.phase is :sending { @check_sending(name) }
+  if @world.devices[name].request() is some(:put(path, contents)) {
+    @check_upload(name, path, contents)
   }
 }
 
 // Checks what a sync does next, after this reply to one of its listings or downloads.
 fn Audit.check_reading(edit self, name: Str, request: Request, reply: Reply) {
+  edit expected = @job_models[name]
   device = @world.devices[name]
   next = device.request()
   if reply is :failed {
     expect next == request or device.activity is :gave_up(_)
-  } else if next is some(:get(path))
-      and not @job_models[name].has_downloaded(change_files_in(named(path))) {
+  } else if next is some(:get(path)) and not expected.has_downloaded(change_files_in(named(path))) {
     return
-  } else if @job_models[name].lists_again() {
+  } else if expected.lists_again() {
     expect next is some(:list)
   } else {
     // Rule 7: it has read its last listing's files, or had three listings.
-    expect @job_models[name].may_end_reading()
+    expect expected.may_end_reading()
 
     // Rule 8: whatever it couldn't read, it goes on to send its edits.
     expect device.activity is not :gave_up(_)
     expect device.unsent().is_empty()
       or (next is some(:put(path, _)) and named(path) is :changes(_))
-    @job_models[name].end_reading()
+    expected.end_reading()
   }
 }
 
-// Checks that a compaction uploads a snapshot just if its sync's last listing had none to reuse.
-fn Audit.check_after_sync(edit self, name: Str) {
-  @job_models[name].end_sync()
-  next = @world.devices[name].request()
-  if not @job_models[name].job.compacts or @job_models[name].coverable().is_empty() {
-    expect next is none
-  } else if @job_models[name].reused() is some(path) {
-    expect next
-      == if @job_models[name].has_had_whole(path) { Request.list } else { Request.get(path) }
-  } else {
-    expect next is some(:put(path, _))
-      and snapshot_at(path) is some(own)
-      and own.files == @job_models[name].coverable()
-      and own.generation == @job_models[name].generation + 1
+// A sync is over once its edits are sent. A compaction then puts a snapshot just if the last
+// listing had none to reuse.
+fn Audit.check_sending(edit self, name: Str) {
+  device = @world.devices[name]
+  if not device.unsent().is_empty() { return }
+  next = device.request()
+  match @job_models[name].end_sync() {
+    :stop => expect next is none
+    :put_snapshot => expect next is some(:put(path, _)) and named(path) is :snapshot(_)
+    :verify(path) => expect next == Request.get(path)
+    :list => expect next is some(:list)
+  }
+}
+
+// Checks the name of a file that the device is about to put, and records what it should hold.
+fn Audit.check_upload(edit self, name: Str, path: Str, contents: [u8]) {
+  // No name is used twice.
+  expect @uploads.put(path, contents) is none
+  if named(path) is :changes(file) { @model.upload((copy file.author, Int(file.number))) }
+  if snapshot_at(path) is some(own) {
+    expected = @job_models[name]
+    expect own.files == expected.coverable() and own.generation == expected.generation
   }
 }
 
