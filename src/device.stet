@@ -329,7 +329,7 @@ fn Device.read(edit self, name: Name, reply: Reply) -> Bool {
 
   :contents(contents) = reply else return false
   notes = files.decode(name, contents) else return false
-  @notes.merge(notes)
+  @notes.add_all(notes)
   @history.take_in(name, notes)
   if @outgoing is some(outgoing) and outgoing.number <= @history.covers.of(@name) {
     @outgoing = none

@@ -124,7 +124,7 @@ pub spec fn survives_in(notes: Notes, title: Text, version: Version) -> Bool {
     or any later: Version { notes.has_copy(title, later) and later.replaces(version) }
 }
 
-// A merge goes by counts alone. That's safe because no other text ever has the same counts.
+// Notes combine by counts alone. That's safe because no other text ever has the same counts.
 pub proof fn what_was_seen_survives(edits: [Edit], notes: Notes, title: Text, version: Version) {
   require are_consistent(edits),
     are_genuine(notes, edits),

@@ -1,11 +1,11 @@
 // What one device has read from storage, and which files it knows that it still lacks.
 import ./counts { Counts, Number }
-import ./ledger { Ledger, merging_a_file, merging_a_snapshot }
+import ./ledger { Ledger, adding_a_file, adding_a_snapshot }
 import ./names { FileId, Name }
 import ./notes { Notes }
 
 pub type History {
-  // `notes` is the merge of just the change files in `covers`, so the two make an honest snapshot.
+  // `notes` combines just the change files in `covers`, so the two make an honest snapshot.
   pub readonly covers: Counts = Counts {},
   pub readonly notes: Notes = Notes {},
   early: Map<FileId, Notes> = Map(),  // change files that were read before an earlier one
@@ -86,14 +86,14 @@ pub fn History.take_in(edit self, name: Name, notes: Notes) {
       @catch_up(file.author)
     }
     :snapshot(file) => {
-      @notes.merge(notes)
+      @notes.add_all(notes)
       @covers.raise_all(file.covers)
       prove every ledger: Ledger {
         if (old self).agrees_with(ledger) and ledger.vouches_for(name, notes) {
           ledger.adds_up_to(@covers, @notes)
         }
       } by {
-        merging_a_snapshot(ledger, old @covers, old @notes, file.covers, notes, @covers, @notes)
+        adding_a_snapshot(ledger, old @covers, old @notes, file.covers, notes, @covers, @notes)
       }
 
       @early.retain((id, _) => id.number > file.covers.of(id.author))
@@ -115,12 +115,12 @@ fn History.catch_up(edit self, author: Str) {
     spec before = self
     number = @covers.of(author) + 1
     notes = @early.swap_remove(FileId { author, number }) else return
-    @notes.merge(notes)
+    @notes.add_all(notes)
     @covers.raise(author, number)
     prove every ledger: Ledger {
       if before.agrees_with(ledger) { ledger.adds_up_to(@covers, @notes) }
     } by {
-      merging_a_file(
+      adding_a_file(
         ledger,
         before.covers,
         before.notes,

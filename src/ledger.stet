@@ -19,7 +19,7 @@ pub spec fn Ledger.extends(self, earlier: Ledger) -> Bool {
   }
 }
 
-// These notes are the merge of just the change files in `covers`.
+// These notes combine just the change files in `covers`.
 pub spec fn Ledger.adds_up_to(self, covers: Counts, notes: Notes) -> Bool {
   opaque
   @is_all_in(covers, notes) and @is_source_of(covers, notes)
@@ -126,7 +126,7 @@ pub proof fn vouching_lasts(earlier: Ledger, later: Ledger) {
   }
 }
 
-pub proof fn merging_a_file(
+pub proof fn adding_a_file(
   ledger: Ledger,
   covers: Counts,
   before: Notes,
@@ -135,7 +135,7 @@ pub proof fn merging_a_file(
   raised: Counts,
   after: Notes,
 ) {
-  require ledger.adds_up_to(covers, before), ledger.has(id, file), after.is_merge_of(before, file)
+  require ledger.adds_up_to(covers, before), ledger.has(id, file), after.combines(before, file)
   require id.number == covers.of(id.author) + 1
   require every device: Text {
     raised.of(device) == if device == id.author { id.number } else { covers.of(device) }
@@ -144,7 +144,7 @@ pub proof fn merging_a_file(
   claim ledger.adds_up_to(raised, after)
 }
 
-pub proof fn merging_a_snapshot(
+pub proof fn adding_a_snapshot(
   ledger: Ledger,
   covers: Counts,
   before: Notes,
@@ -155,7 +155,7 @@ pub proof fn merging_a_snapshot(
 ) {
   require ledger.adds_up_to(covers, before),
     ledger.adds_up_to(more, file),
-    after.is_merge_of(before, file)
+    after.combines(before, file)
   require every device: Text { raised.of(device) == max(covers.of(device), more.of(device)) }
 
   claim ledger.adds_up_to(raised, after)

@@ -1,5 +1,5 @@
-// A set of notes, and how two such sets are merged. A merge gives the same texts in any order and
-// however often it's repeated, so files may arrive late, twice or inside a snapshot.
+// A set of notes, and which of a note's versions replaces which. Sets combine the same way in any
+// order and however often, so files may arrive late, twice or inside a snapshot.
 part proofs/copies
 
 import ./comparison
@@ -137,7 +137,7 @@ pub spec fn Notes.has_added(self, before: Notes, title: Text, added: Version) ->
   }
 }
 
-pub spec fn Notes.is_merge_of(self, first: Notes, second: Notes) -> Bool {
+pub spec fn Notes.combines(self, first: Notes, second: Notes) -> Bool {
   @has_seen_all(first) and @has_seen_all(second) and every title: Text {
     every version: Version {
       if @has_copy(title, version) {
@@ -210,7 +210,7 @@ pub fn Notes.add(edit self, title: Str, version: Version) {
   @by_title.get_or_insert(title, Note {}).add(version)
 }
 
-pub fn Notes.merge(edit self, other: Notes) {
+pub fn Notes.add_all(edit self, other: Notes) {
   // Each version stays, or gives way to a later edit that had seen it.
   claim @accounts_for(old self)
 
@@ -231,7 +231,7 @@ pub fn Notes.merge(edit self, other: Notes) {
     }
   }
 
-  claim @is_merge_of(old self, other)
+  claim @combines(old self, other)
 
   // A text that was replaced doesn't stay, or come back.
   claim if (old self).is_tidy() { @is_tidy() }

@@ -8,9 +8,9 @@ fn Notes.write(edit self, author: Str, take text: Text?) {
 
 fn Notes.texts(self) -> List<Text> { @wordings("list").map(wording => copy wording.text) }
 
-fn merged(first: Notes, second: Notes) -> Notes {
+fn combined(first: Notes, second: Notes) -> Notes {
   var both = copy first
-  both.merge(second)
+  both.add_all(second)
   both
 }
 
@@ -23,26 +23,26 @@ fn edited(before: Notes, author: Str, take text: Text?) -> Notes {
 test "an edit replaces the text that it saw, whichever arrives first" {
   first = edited(Notes {}, "phone", "milk")
   second = edited(first, "laptop", "eggs")
-  expect merged(first, second).texts() == ["eggs"]
-  expect merged(second, first).texts() == ["eggs"]
+  expect combined(first, second).texts() == ["eggs"]
+  expect combined(second, first).texts() == ["eggs"]
 }
 
 test "edits that didn't see each other are both kept, until one sees both" {
-  both = merged(edited(Notes {}, "phone", "milk"), edited(Notes {}, "laptop", "eggs"))
+  both = combined(edited(Notes {}, "phone", "milk"), edited(Notes {}, "laptop", "eggs"))
   expect both.texts() == ["eggs", "milk"]
-  expect merged(both, edited(both, "tablet", "tea")).texts() == ["tea"]
+  expect combined(both, edited(both, "tablet", "tea")).texts() == ["tea"]
 }
 
 test "the same text from two devices is no conflict" {
-  both = merged(edited(Notes {}, "phone", "milk"), edited(Notes {}, "laptop", "milk"))
+  both = combined(edited(Notes {}, "phone", "milk"), edited(Notes {}, "laptop", "milk"))
   expect both.wordings("list") == [Wording { author: "laptop", text: "milk" }]
 }
 
 test "a deletion only removes the text that it saw" {
   first = edited(Notes {}, "phone", "milk")
   deleted = edited(first, "laptop", none)
-  expect merged(deleted, first).shown().is_empty()
-  expect merged(deleted, edited(first, "phone", "eggs")).texts() == ["eggs"]
+  expect combined(deleted, first).shown().is_empty()
+  expect combined(deleted, edited(first, "phone", "eggs")).texts() == ["eggs"]
 }
 
 test "an empty text isn't a deletion" { expect edited(Notes {}, "phone", "").texts() == [""] }
@@ -50,19 +50,19 @@ test "an empty text isn't a deletion" { expect edited(Notes {}, "phone", "").tex
 type Author = a | b | c
 type Step = write(Author, Text?) | send(Author, Author)
 
-test "merging gives the same notes in any order, and again" (steps: List<Step>) {
+test "combining gives the same notes in any order, and again" (steps: List<Step>) {
   var held = List.filled(3, Notes {})
   for step in steps {
     match step {
       :write(author, text) => held[Int(author)].write(author.name, text)
-      :send(from, to) => held[Int(to)] = merged(held[Int(to)], held[Int(from)])
+      :send(from, to) => held[Int(to)] = combined(held[Int(to)], held[Int(from)])
     }
   }
 
-  all = merged(merged(held[0], held[1]), held[2])
-  expect merged(held[2], merged(held[1], held[0])).shown() == all.shown()
-  expect merged(all, held[1]) == all
-  expect merged(Notes {}, all) == all
+  all = combined(combined(held[0], held[1]), held[2])
+  expect combined(held[2], combined(held[1], held[0])).shown() == all.shown()
+  expect combined(all, held[1]) == all
+  expect combined(Notes {}, all) == all
 }
 
 fn Notes.starts_afresh(self, text: Str) -> Bool {
@@ -81,9 +81,9 @@ test "a write starts afresh on no note, a conflict, a deletion's survivor or ide
   oat = edited(first, "phone", "oat milk")
   expect not oat.starts_afresh("tea")
   expect Notes {}.starts_afresh("tea") and edited(oat, "phone", none).starts_afresh("tea")
-  expect merged(oat, edited(first, "laptop", "soy milk")).starts_afresh("tea")
-  expect merged(oat, edited(first, "laptop", none)).starts_afresh("tea")
-  expect merged(oat, edited(first, "laptop", "oat milk")).starts_afresh("tea")
+  expect combined(oat, edited(first, "laptop", "soy milk")).starts_afresh("tea")
+  expect combined(oat, edited(first, "laptop", none)).starts_afresh("tea")
+  expect combined(oat, edited(first, "laptop", "oat milk")).starts_afresh("tea")
 }
 
 test "a write starts afresh if the old or new text has over 2,000 lines" {
@@ -156,7 +156,7 @@ fn rivals_against_the_model(seed: Int, rival_count: Int) -> Bool {
       model.write(name, "list", next)
     }
 
-    all.merge(held)
+    all.add_all(held)
     model.upload((copy name, 1))
     model.download("desk", [(copy name, 1)])
   }
@@ -178,17 +178,17 @@ test "short rivals that repeat and remove lines conflict just when the model's d
 
 test "rivals that survive a deletion merge, and the next write starts afresh" {
   first = edited(Notes {}, "phone", "milk\neggs")
-  both = merged(edited(first, "phone", "oat milk\neggs"), edited(first, "laptop", "milk"))
-  all = merged(both, edited(first, "desk", none))
+  both = combined(edited(first, "phone", "oat milk\neggs"), edited(first, "laptop", "milk"))
+  all = combined(both, edited(first, "desk", none))
   expect all.view("list") == :merged("oat milk", ["laptop", "phone"])
   expect all.starts_afresh("tea") and not both.starts_afresh("tea")
 }
 
 test "identical rivals merge like any others beside one that differs" {
   first = edited(Notes {}, "a", "milk")
-  both = merged(edited(first, "a", "milk\ntea"), edited(first, "b", "milk\ntea"))
+  both = combined(edited(first, "a", "milk\ntea"), edited(first, "b", "milk\ntea"))
   expect both.view("list") == :plain("milk\ntea")
-  expect merged(both, edited(first, "c", "oat milk")).view("list")
+  expect combined(both, edited(first, "c", "oat milk")).view("list")
     == :merged("oat milk\ntea\ntea", ["a", "b", "c"])
 }
 
@@ -196,7 +196,7 @@ test "a merge may have over 2,000 lines, and then the next write starts afresh" 
   first = edited(Notes {}, "a", "top")
   count = each(2000, 2001)
   (ours, theirs) = ("\na".repeat(1000), "\nb".repeat(count - 1001))
-  both = merged(edited(first, "a", "top{ours}"), edited(first, "b", "top{theirs}"))
+  both = combined(edited(first, "a", "top{ours}"), edited(first, "b", "top{theirs}"))
   expect both.view("list") == :merged("top{ours}{theirs}", ["a", "b"])
   expect both.starts_afresh("tea") == (count == 2001)
 }

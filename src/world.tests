@@ -236,7 +236,7 @@ fn Audit.check_storage(edit self, paths_before: [Text]) {
     expect @ever_stored.get_or_insert(path, contents) == contents
     name = named(path)
     notes = files.decode(name, contents) else continue
-    readable.merge(notes)
+    readable.add_all(notes)
     held.extend(change_files_in(name))
 
     // Rule 4: a file has exactly the texts of the change files that it stands for.

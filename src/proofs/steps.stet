@@ -92,7 +92,7 @@ spec fn Device.has_taken_in(self, before: Device, awaited: Name?, reply: Reply) 
   if awaited is some(name)
       and reply is :contents(contents)
       and files.decode(name, contents) is some(notes) {
-    @history.has_taken_in(before.history, name, notes) and @notes.is_merge_of(before.notes, notes)
+    @history.has_taken_in(before.history, name, notes) and @notes.combines(before.notes, notes)
   } else {
     @history.is_like(before.history) and identical(@notes, before.notes)
   }
