@@ -17,6 +17,7 @@ import ./ledger { Ledger, a_good_file_is_genuine, vouching_lasts }
 import ./names { ChangesName, FileId, Name, SnapshotName, is_path_of }
 import ./notes { Notes }
 import ./requests { Reply, Request }
+import ./views
 
 // A job gives up after this many setbacks in a row. The next one takes up what it left.
 const patience = 5
@@ -103,7 +104,7 @@ pub fn Device.delete(edit self, title: Str) -> Bool {
 
   claim @stands_as(old self)
 
-  if @notes.wordings(title).is_empty() { return false }
+  if views.wordings_of(@notes, title).is_empty() { return false }
   @change(title, none)
   true
 }

@@ -28,7 +28,7 @@ fn Device.remaining_operations(edit self, edit network: Network) -> List<Operati
 }
 
 fn Device.texts(self) -> List<Text> {
-  @notes.shown().flat_map(((title, view)) => match view {
+  views.shown(@notes).flat_map(((title, view)) => match view {
     :plain(text) | :merged(text, _) => ["{title}={text}"]
     :conflict(wordings) => wordings.map(wording => "{title}={wording.text}")
   })

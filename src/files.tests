@@ -1,5 +1,6 @@
 import codec
 import ./names { named }
+import ./views
 
 fn notes_of(edits: [(Text, Text?)]) -> Notes {
   var notes = Notes {}
@@ -63,14 +64,16 @@ fn old_snapshot() -> Notes {
 }
 
 test "a file from before notes could merge still opens" {
-  expect old_snapshot().wordings("list").map(wording => copy wording.text) == ["milk\neggs"]
-  expect old_snapshot().wordings("plan").map(wording => copy wording.text) == ["swim", "hike"]
+  expect views.wordings_of(old_snapshot(), "list").map(wording => copy wording.text)
+    == ["milk\neggs"]
+  expect views.wordings_of(old_snapshot(), "plan").map(wording => copy wording.text)
+    == ["swim", "hike"]
 }
 
 test "an old file's rivals still conflict, and new writes over its texts merge" {
   var notes = old_snapshot()
   notes.add("list", old_snapshot().next_version("list", "phone", "oat milk\neggs"))
   notes.add("list", old_snapshot().next_version("list", "laptop", "milk\n6 eggs"))
-  expect notes.view("list") == :merged("oat milk\n6 eggs", ["laptop", "phone"])
-  expect notes.view("plan") is some(:conflict(_))
+  expect views.view_of(notes, "list") == :merged("oat milk\n6 eggs", ["laptop", "phone"])
+  expect views.view_of(notes, "plan") is some(:conflict(_))
 }

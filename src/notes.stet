@@ -24,7 +24,7 @@ fn Version.start(self) -> Stamp {
   if @lineage is some(known) { known.fresh_start(@seen) } else { @stamp() }
 }
 
-spec fn Version.has_line(self, words: Text) -> Bool {
+pub spec fn Version.has_line(self, words: Text) -> Bool {
   @text is some(text) and is_line_of(words, text)
 }
 
@@ -43,12 +43,6 @@ pub spec fn Version.replaces(self, other: Version) -> Bool {
 pub data Note { versions: List<Version> = [] }
 
 pub data Notes { by_title: Map<Text, Note> = Map() }
-
-// A whole text, and the device that wrote it.
-pub data Wording { author: Text, text: Text }
-
-// What the user sees of a note. A merge is worked out when it's needed, and is never saved or sent.
-pub type View = plain(Text) | merged(Text, writers: List<Text>) | conflict(List<Wording>)
 
 // The note has exactly this version, or a later one whose author had seen it.
 pub spec fn Note.accounts_for(self, version: Version) -> Bool {
@@ -313,12 +307,12 @@ fn Note.lineage_of(self, next: Version) -> Lineage? {
 }
 
 // In order of their authors' names, so that it makes no difference which arrived first.
-fn Note.rivals(self) -> List<Version> {
+pub fn Note.rivals(self) -> List<Version> {
   @versions.filter(version => version.text is not none).sorted_by(version => version.author[..])
 }
 
 // Returns none for a conflict.
-fn merge_lines(rivals: [Version]) -> List<Line>? {
+pub fn merge_lines(rivals: [Version]) -> List<Line>? {
   claim if result is some(merged) {
     every line in merged {
       any rival in rivals { rival.has_line(line.words) }
@@ -335,116 +329,4 @@ pub spec fn Notes.has_text(self, title: Text, text: Text) -> Bool {
 
 pub spec fn Notes.shows(self, title: Text) -> Bool {
   @by_title.get(title) is some(note) and any held in note.versions { held.text is not none }
-}
-
-// A note has no wordings if it's deleted or unknown, and several if it has rivals that differ.
-pub fn Notes.wordings(self, title: Str) -> List<Wording> {
-  // The user sees just the texts of the note's versions, exactly as they are.
-  claim every text: Text {
-    result.any(wording => wording.text == text) == @has_text(title, text)
-  }
-
-  // Each is shown once, with a device that wrote it.
-  claim every j in 0..result.size {
-    every i in 0..j { result[i].text != result[j].text }
-  }
-
-  claim every wording in result {
-    @by_title.get(title) is some(held) and any version in held.versions {
-      version.author == wording.author and version.text == wording.text
-    }
-  }
-
-  note = @by_title.get(title) else return []
-  var wordings = List<Wording>()
-  by_author = note.versions.sorted_by(version => version.author[..])
-  for at, version in by_author {
-    invariant every i in 0..at {
-      if by_author[i].text is some(done) {
-        any wording in wordings { wording.text == done }
-      }
-    }
-
-    text = version.text else continue
-    if not wordings.any(held => held.text == text) {
-      wordings.push(Wording { author: version.author, text })
-    }
-  }
-
-  wordings
-}
-
-// Returns none if the note is deleted or unknown.
-pub fn Notes.view(self, title: Str) -> View? {
-  claim (result is not none) == @shows(title)
-  claim if result is some(view) { @appears_as(title, view) }
-  claim if result is some(view) { view is :plain(_) or @has_texts_that_differ(title) }
-
-  wordings = @wordings(title)
-  if wordings.is_empty() { return none }
-  if wordings is [only] { return :plain(only.text) }
-  prove @has_text(title, wordings[0].text) and @has_text(title, wordings[1].text)
-  rivals = @by_title[title].rivals()
-  merged = merge_lines(rivals) else return :conflict(wordings)
-  :merged(lines.text_of(merged), rivals.map(rival => copy rival.author))
-}
-
-// The view has just the note's texts, or else what they merge to, which is made of their own lines.
-pub spec fn Notes.appears_as(self, title: Text, view: View) -> Bool {
-  match view {
-    :plain(only) => every text: Text { (text == only) == @has_text(title, text) }
-    :merged(text, _) => @by_title.get(title) is some(note)
-      and merge_lines(note.rivals()) is some(merged)
-      and text == lines.text_of(merged)
-      and every line in merged {
-        any held in note.versions { held.has_line(line.words) }
-      }
-    :conflict(wordings) => every text: Text {
-      wordings.any(wording => wording.text == text) == @has_text(title, text)
-    }
-  }
-}
-
-pub spec fn Notes.has_texts_that_differ(self, title: Text) -> Bool {
-  any first: Text {
-    any second: Text {
-      first != second and @has_text(title, first) and @has_text(title, second)
-    }
-  }
-}
-
-// The notes as the user sees them, in order of their titles.
-pub fn Notes.shown(self) -> List<(Text, View)> {
-  // Every text is shown under its own title, whole or merged, and nothing else is.
-  claim every title: Text {
-    every text: Text {
-      if @has_text(title, text) {
-        any entry in result { entry.0 == title }
-      }
-    }
-  }
-
-  claim every entry in result { @appears_as(entry.0, entry.1) }
-
-  // A lone text, or identical rivals, are never shown as a merge or a conflict.
-  claim every entry in result { entry.1 is :plain(_) or @has_texts_that_differ(entry.0) }
-
-  // A deleted note isn't shown at all.
-  claim every entry in result { @shows(entry.0) }
-
-  var shown = List<(Text, View)>()
-  titles = @by_title.keys().sorted()
-  for at, title in titles {
-    invariant every i in 0..at {
-      every text: Text {
-        if @has_text(titles[i], text) {
-          any entry in shown { entry.0 == titles[i] }
-        }
-      }
-    }
-
-    if @view(title) is some(view) { shown.push((title, view)) }
-  }
-
-  shown
 }

@@ -1,12 +1,15 @@
 import random
 import ./model { ChangeFile, Model }
 import ./revisions { outcomes, revised }
+import ./views
 
 fn Notes.write(edit self, author: Str, take text: Text?) {
   @add("list", @next_version("list", author, text))
 }
 
-fn Notes.texts(self) -> List<Text> { @wordings("list").map(wording => copy wording.text) }
+fn Notes.texts(self) -> List<Text> {
+  views.wordings_of(self, "list").map(wording => copy wording.text)
+}
 
 fn combined(first: Notes, second: Notes) -> Notes {
   var both = copy first
@@ -35,13 +38,13 @@ test "edits that didn't see each other are both kept, until one sees both" {
 
 test "the same text from two devices is no conflict" {
   both = combined(edited(Notes {}, "phone", "milk"), edited(Notes {}, "laptop", "milk"))
-  expect both.wordings("list") == [Wording { author: "laptop", text: "milk" }]
+  expect views.wordings_of(both, "list") == [views.Wording { author: "laptop", text: "milk" }]
 }
 
 test "a deletion only removes the text that it saw" {
   first = edited(Notes {}, "phone", "milk")
   deleted = edited(first, "laptop", none)
-  expect combined(deleted, first).shown().is_empty()
+  expect views.shown(combined(deleted, first)).is_empty()
   expect combined(deleted, edited(first, "phone", "eggs")).texts() == ["eggs"]
 }
 
@@ -60,7 +63,7 @@ test "combining gives the same notes in any order, and again" (steps: List<Step>
   }
 
   all = combined(combined(held[0], held[1]), held[2])
-  expect combined(held[2], combined(held[1], held[0])).shown() == all.shown()
+  expect views.shown(combined(held[2], combined(held[1], held[0]))) == views.shown(all)
   expect combined(all, held[1]) == all
   expect combined(Notes {}, all) == all
 }
@@ -102,7 +105,7 @@ fn run_against_the_model(seed: Int, device_count: Int) -> Int {
   for step in 0..60 {
     at = rng.below(device_count)
     name = names[at]
-    if step == 0 or (not held[at].shown().is_empty() and rng.below(5) < 2) {
+    if step == 0 or (not views.shown(held[at]).is_empty() and rng.below(5) < 2) {
       text = revised(model.shown_by(name).get("list"), edit rng)
       is_deletion = step > 0 and rng.below(40) == 0
       if is_deletion { model.delete(name, "list") } else { model.write(name, "list", text) }
@@ -117,7 +120,7 @@ fn run_against_the_model(seed: Int, device_count: Int) -> Int {
     }
 
     expect outcomes(held[at]) == model.shown_by(name)
-    if held[at].view("list") is some(:merged(_, _)) { merges += 1 }
+    if views.view_of(held[at], "list") is some(:merged(_, _)) { merges += 1 }
   }
 
   // Rule 11: the order of arrival makes no difference, even to what the next write saves.
@@ -125,7 +128,7 @@ fn run_against_the_model(seed: Int, device_count: Int) -> Int {
   for (_, version) in sent { forward.add("list", version) }
   rng.shuffle(edit sent)
   for (_, version) in sent { shuffled.add("list", version) }
-  expect shuffled.shown() == forward.shown()
+  expect views.shown(shuffled) == views.shown(forward)
   expect shuffled.next_version("list", "new", "tea") == forward.next_version("list", "new", "tea")
   merges
 }
@@ -162,7 +165,7 @@ fn rivals_against_the_model(seed: Int, rival_count: Int) -> Bool {
   }
 
   expect outcomes(all) == model.shown_by("desk")
-  all.view("list") is some(:merged(_, _))
+  views.view_of(all, "list") is some(:merged(_, _))
 }
 
 test "short rivals that repeat and remove lines conflict just when the model's do" {
@@ -180,15 +183,15 @@ test "rivals that survive a deletion merge, and the next write starts afresh" {
   first = edited(Notes {}, "phone", "milk\neggs")
   both = combined(edited(first, "phone", "oat milk\neggs"), edited(first, "laptop", "milk"))
   all = combined(both, edited(first, "desk", none))
-  expect all.view("list") == :merged("oat milk", ["laptop", "phone"])
+  expect views.view_of(all, "list") == :merged("oat milk", ["laptop", "phone"])
   expect all.starts_afresh("tea") and not both.starts_afresh("tea")
 }
 
 test "identical rivals merge like any others beside one that differs" {
   first = edited(Notes {}, "a", "milk")
   both = combined(edited(first, "a", "milk\ntea"), edited(first, "b", "milk\ntea"))
-  expect both.view("list") == :plain("milk\ntea")
-  expect combined(both, edited(first, "c", "oat milk")).view("list")
+  expect views.view_of(both, "list") == :plain("milk\ntea")
+  expect views.view_of(combined(both, edited(first, "c", "oat milk")), "list")
     == :merged("oat milk\ntea\ntea", ["a", "b", "c"])
 }
 
@@ -197,6 +200,6 @@ test "a merge may have over 2,000 lines, and then the next write starts afresh" 
   count = each(2000, 2001)
   (ours, theirs) = ("\na".repeat(1000), "\nb".repeat(count - 1001))
   both = combined(edited(first, "a", "top{ours}"), edited(first, "b", "top{theirs}"))
-  expect both.view("list") == :merged("top{ours}{theirs}", ["a", "b"])
+  expect views.view_of(both, "list") == :merged("top{ours}{theirs}", ["a", "b"])
   expect both.starts_afresh("tea") == (count == 2001)
 }

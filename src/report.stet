@@ -7,6 +7,7 @@ import ./history
 import ./names { FileId }
 import ./network { Exchange, Network }
 import ./requests { Reply, Request }
+import ./views
 
 pub fn of_world(devices: Map<Text, Device>, network: Network, shows_sizes: Bool) -> List<Text> {
   var stored = Counts {}
@@ -20,7 +21,7 @@ pub fn of_world(devices: Map<Text, Device>, network: Network, shows_sizes: Bool)
 }
 
 fn of_device(device: Device, stored: Counts) -> List<Text> {
-  notes = device.notes.shown()
+  notes = views.shown(device.notes)
   var lines: List<Text> = [
     "{device.name}: {notes.size.with_noun("note", "notes")}{of_activity(device)}",
   ]

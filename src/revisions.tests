@@ -2,6 +2,7 @@
 import random
 import ./line_model { Outcome }
 import ./notes { Notes }
+import ./views
 
 // There are only a few, so that lines repeat and changes agree.
 const some_words: List<Text> = ["", "milk", "eggs", "tea", "jam", "tea\r", "bread"]
@@ -30,7 +31,7 @@ pub fn revised(shown: Outcome?, edit rng: random.Rng) -> Text {
 // What the program shows, in the model's terms.
 pub fn outcomes(notes: Notes) -> Map<Text, Outcome> {
   var found = Map<Text, Outcome>()
-  for (title, view) in notes.shown() {
+  for (title, view) in views.shown(notes) {
     found[title] = match view {
       :plain(text) => :plain(text)
       :merged(text, writers) => :merged(text, writers)

@@ -9,6 +9,7 @@ import ./network { Fault, Lag, Mishap }
 import ./notes { Notes }
 import ./requests { Operation }
 import ./revisions { outcomes, revised }
+import ./views
 
 type Who = a | b | c
 
@@ -279,7 +280,7 @@ fn Audit.settle(edit self) {
   // Rules 5 and 6: everyone has just the texts that nobody replaced, and shows the same.
   for _, device in @world.devices {
     expect stored_texts(device.notes) == @model.live()
-    expect device.notes.shown() == @world.devices["newcomer"].notes.shown()
+    expect views.shown(device.notes) == views.shown(@world.devices["newcomer"].notes)
     expect device.missing().is_empty() and device.unsent().is_empty()
   }
 
