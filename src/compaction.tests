@@ -1,9 +1,13 @@
 import ./names { named, snapshot_named }
+import ./writing
 
 // Texts of one note that didn't see each other, as they'd be held if they arrived in this order.
 fn rivals(writes: [(Str, Str)]) -> Notes {
   var all = Notes {}
-  for (author, text) in writes { all.add("list", Notes {}.next_version("list", author, text)) }
+  for (author, text) in writes {
+    all.add("list", writing.next_version(Notes {}, "list", author, text))
+  }
+
   all
 }
 

@@ -18,6 +18,7 @@ import ./names { ChangesName, FileId, Name, SnapshotName, is_path_of }
 import ./notes { Notes }
 import ./requests { Reply, Request }
 import ./views
+import ./writing
 
 // A job gives up after this many setbacks in a row. The next one takes up what it left.
 const patience = 5
@@ -122,7 +123,7 @@ fn Device.change(edit self, title: Str, take text: Text?) {
   claim is_edit(old @notes, @notes, title, old text)
   claim @has_made(old self, (old self).next_edit(title, old text))
 
-  version = @notes.next_version(title, @name, text)
+  version = writing.next_version(@notes, title, @name, text)
   @notes.add(title, version)
   @drafts.add(title, version)
 }

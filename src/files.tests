@@ -1,10 +1,14 @@
 import codec
 import ./names { named }
 import ./views
+import ./writing
 
 fn notes_of(edits: [(Text, Text?)]) -> Notes {
   var notes = Notes {}
-  for (title, text) in edits { notes.add(title, notes.next_version(title, "phone", text)) }
+  for (title, text) in edits {
+    notes.add(title, writing.next_version(notes, title, "phone", text))
+  }
+
   notes
 }
 
@@ -72,8 +76,8 @@ test "a file from before notes could merge still opens" {
 
 test "an old file's rivals still conflict, and new writes over its texts merge" {
   var notes = old_snapshot()
-  notes.add("list", old_snapshot().next_version("list", "phone", "oat milk\neggs"))
-  notes.add("list", old_snapshot().next_version("list", "laptop", "milk\n6 eggs"))
+  notes.add("list", writing.next_version(old_snapshot(), "list", "phone", "oat milk\neggs"))
+  notes.add("list", writing.next_version(old_snapshot(), "list", "laptop", "milk\n6 eggs"))
   expect views.view_of(notes, "list") == :merged("oat milk\n6 eggs", ["laptop", "phone"])
   expect views.view_of(notes, "plan") is some(:conflict(_))
 }

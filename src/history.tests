@@ -1,10 +1,11 @@
 import ./names { named }
+import ./writing
 
 // The phone's file number n holds one note, whose title is n.
 fn notes_of(numbers: [Int]) -> Notes {
   var notes = Notes {}
   for number in numbers {
-    notes.add("{number}", notes.next_version("{number}", "phone", "text"))
+    notes.add("{number}", writing.next_version(notes, "{number}", "phone", "text"))
   }
 
   notes

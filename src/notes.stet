@@ -2,7 +2,6 @@
 // order and however often, so files may arrive late, twice or inside a snapshot.
 part proofs/copies
 
-import ./comparison
 import ./counts { Counts, is_at_least }
 import ./lineage { Lineage }
 import ./lines { Line, Stamp, is_line_of }
@@ -17,10 +16,10 @@ pub data Version {
   lineage: Lineage? = none,  // none for a deletion or a fresh start
 }
 
-fn Version.stamp(self) -> Stamp { Stamp { author: @author, number: @seen.of(@author) } }
+pub fn Version.stamp(self) -> Stamp { Stamp { author: @author, number: @seen.of(@author) } }
 
 // The fresh start that it goes back to.
-fn Version.start(self) -> Stamp {
+pub fn Version.start(self) -> Stamp {
   if @lineage is some(known) { known.fresh_start(@seen) } else { @stamp() }
 }
 
@@ -28,7 +27,7 @@ pub spec fn Version.has_line(self, words: Text) -> Bool {
   @text is some(text) and is_line_of(words, text)
 }
 
-fn Version.lines(self) -> List<Line> {
+pub fn Version.lines(self) -> List<Line> {
   claim every line in result { @has_line(line.words) }
 
   text = @text else return []
@@ -60,7 +59,7 @@ pub spec fn Notes.accounts_for(self, earlier: Notes) -> Bool {
   }
 }
 
-spec fn Notes.holds(self, title: Text, version: Version) -> Bool {
+pub spec fn Notes.holds(self, title: Text, version: Version) -> Bool {
   @by_title.get(title) is some(note) and any held in note.versions { identical(held, version) }
 }
 
@@ -271,39 +270,6 @@ pub spec fn Notes.leads_to(self, title: Text, next: Version) -> Bool {
     and every device: Text {
       @records(title, device, next.seen.of(device) - if device == next.author { 1 } else { 0 })
     }
-}
-
-// Returns a version that replaces all those that are held of this note.
-pub fn Notes.next_version(self, title: Str, author: Str, take text: Text?) -> Version {
-  claim result.author == author and result.text == old text
-  claim @leads_to(title, result)
-  claim every held: Version {
-    if @holds(title, held) { result.replaces(held) }
-  }
-
-  var seen = Counts {}
-  if @by_title.get(title) is some(note) {
-    for version in note.versions { seen.raise_all(version.seen) }
-  }
-
-  seen.raise(author, seen.of(author) + 1)
-  var next = Version { author, seen, text }
-  if @by_title.get(title) is some(note) { next.lineage = note.lineage_of(next) }
-  next
-}
-
-// Compares the next version with the text that's shown. Returns none if it starts afresh.
-fn Note.lineage_of(self, next: Version) -> Lineage? {
-  text = try next.text
-  first = try @versions.first()
-  for version in @versions {
-    if lines.is_too_long(try version.text) { return none }
-  }
-
-  if @versions.size > 1 and @versions.all(version => version.text == first.text) { return none }
-  shown = if @versions.size == 1 { first.lines() } else { try merge_lines(@rivals()) }
-  if shown.size > comparison.max_lines or lines.is_too_long(text) { return none }
-  Lineage.of(first.start(), lines.rewrite(shown, text, next.stamp()), next.seen)
 }
 
 // In order of their authors' names, so that it makes no difference which arrived first.

@@ -2,22 +2,24 @@ import random
 import ./model { ChangeFile, Model }
 import ./revisions { outcomes, revised }
 import ./views
+import ./writing
 
 fn Notes.write(edit self, author: Str, take text: Text?) {
-  @add("list", @next_version("list", author, text))
+  @add("list", writing.next_version(self, "list", author, text))
 }
 
 fn Notes.texts(self) -> List<Text> {
   views.wordings_of(self, "list").map(wording => copy wording.text)
 }
 
-fn combined(first: Notes, second: Notes) -> Notes {
+// Other modules' tests use these two as well.
+pub fn combined(first: Notes, second: Notes) -> Notes {
   var both = copy first
   both.add_all(second)
   both
 }
 
-fn edited(before: Notes, author: Str, take text: Text?) -> Notes {
+pub fn edited(before: Notes, author: Str, take text: Text?) -> Notes {
   var after = copy before
   after.write(author, text)
   after
@@ -68,34 +70,6 @@ test "combining gives the same notes in any order, and again" (steps: List<Step>
   expect combined(Notes {}, all) == all
 }
 
-fn Notes.starts_afresh(self, text: Str) -> Bool {
-  next = @next_version("list", "tablet", text)
-  next.start() == next.stamp()
-}
-
-test "a write goes back to the same fresh start as the text that it saw" {
-  first = edited(Notes {}, "phone", "milk")
-  third = edited(edited(first, "laptop", ""), "phone", "eggs").by_title["list"].versions[0]
-  expect third.start() == Stamp { author: "phone", number: 1 }
-}
-
-test "a write starts afresh on no note, a conflict, a deletion's survivor or identical rivals" {
-  first = edited(Notes {}, "phone", "milk")
-  oat = edited(first, "phone", "oat milk")
-  expect not oat.starts_afresh("tea")
-  expect Notes {}.starts_afresh("tea") and edited(oat, "phone", none).starts_afresh("tea")
-  expect combined(oat, edited(first, "laptop", "soy milk")).starts_afresh("tea")
-  expect combined(oat, edited(first, "laptop", none)).starts_afresh("tea")
-  expect combined(oat, edited(first, "laptop", "oat milk")).starts_afresh("tea")
-}
-
-test "a write starts afresh if the old or new text has over 2,000 lines" {
-  (old_count, new_count) = (each(1, 2000, 2001), each(1, 2000, 2001))
-  before = edited(Notes {}, "phone", "a{"\n".repeat(old_count - 1)}")
-  expect before.starts_afresh("b{"\n".repeat(new_count - 1)}")
-    == (old_count == 2001 or new_count == 2001)
-}
-
 // Each edit travels by itself, so a device may get any of them, in any order. Returns how often a
 // device showed a merge.
 fn run_against_the_model(seed: Int, device_count: Int) -> Int {
@@ -109,7 +83,7 @@ fn run_against_the_model(seed: Int, device_count: Int) -> Int {
       text = revised(model.shown_by(name).get("list"), edit rng)
       is_deletion = step > 0 and rng.below(40) == 0
       if is_deletion { model.delete(name, "list") } else { model.write(name, "list", text) }
-      version = held[at].next_version("list", name, if is_deletion { none } else { text })
+      version = writing.next_version(held[at], "list", name, if is_deletion { none } else { text })
       held[at].add("list", version)
       model.upload((copy name, step))
       sent.push(((copy name, step), version))
@@ -129,7 +103,8 @@ fn run_against_the_model(seed: Int, device_count: Int) -> Int {
   rng.shuffle(edit sent)
   for (_, version) in sent { shuffled.add("list", version) }
   expect views.shown(shuffled) == views.shown(forward)
-  expect shuffled.next_version("list", "new", "tea") == forward.next_version("list", "new", "tea")
+  expect writing.next_version(shuffled, "list", "new", "tea")
+    == writing.next_version(forward, "list", "new", "tea")
   merges
 }
 
@@ -179,27 +154,10 @@ test "short rivals that repeat and remove lines conflict just when the model's d
   expect merges >= 3000
 }
 
-test "rivals that survive a deletion merge, and the next write starts afresh" {
-  first = edited(Notes {}, "phone", "milk\neggs")
-  both = combined(edited(first, "phone", "oat milk\neggs"), edited(first, "laptop", "milk"))
-  all = combined(both, edited(first, "desk", none))
-  expect views.view_of(all, "list") == :merged("oat milk", ["laptop", "phone"])
-  expect all.starts_afresh("tea") and not both.starts_afresh("tea")
-}
-
 test "identical rivals merge like any others beside one that differs" {
   first = edited(Notes {}, "a", "milk")
   both = combined(edited(first, "a", "milk\ntea"), edited(first, "b", "milk\ntea"))
   expect views.view_of(both, "list") == :plain("milk\ntea")
   expect views.view_of(combined(both, edited(first, "c", "oat milk")), "list")
     == :merged("oat milk\ntea\ntea", ["a", "b", "c"])
-}
-
-test "a merge may have over 2,000 lines, and then the next write starts afresh" {
-  first = edited(Notes {}, "a", "top")
-  count = each(2000, 2001)
-  (ours, theirs) = ("\na".repeat(1000), "\nb".repeat(count - 1001))
-  both = combined(edited(first, "a", "top{ours}"), edited(first, "b", "top{theirs}"))
-  expect views.view_of(both, "list") == :merged("top{ours}{theirs}", ["a", "b"])
-  expect both.starts_afresh("tea") == (count == 2001)
 }

@@ -3,7 +3,7 @@ part of device
 
 // The edit that writing this text would make, or deleting the note if there's no text.
 pub fn Device.next_edit(self, title: Str, take text: Text?) -> Edit {
-  Edit { title, version: @notes.next_version(title, @name, text) }
+  Edit { title, version: writing.next_version(@notes, title, @name, text) }
 }
 
 pub spec fn Device.has_made(self, before: Device, made: Edit) -> Bool {
