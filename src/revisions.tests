@@ -1,4 +1,4 @@
-// What the random runs of notes.tests and world.tests share.
+// What the random runs of views.tests and world.tests share.
 import random
 import ./line_model { Outcome }
 import ./notes { Notes }
