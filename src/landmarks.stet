@@ -1,7 +1,7 @@
 // Says whether a merge has kept the words that all its rivals have. Following each line's identity
 // isn't enough for that: where lines repeat, each rival may seem to have removed a different copy.
 import ./lines { Line, LineId }
-import ./merging { Rival }
+import ./rival { Rival }
 
 // How often each stretch has each line's words. Stretches are numbered from the top.
 type Tally = Map<(Int, Str), Int>

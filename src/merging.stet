@@ -1,43 +1,28 @@
 // Merges the lines of rivals that go back to the same fresh start. That takes no history: if a
-// rival has seen a write of a line and doesn't have it, someone has since changed or removed that
+// rival has seen a change of a line and doesn't have it, someone has since changed or removed that
 // line.
-import ./counts { Counts }
 import ./landmarks
-import ./lines { Line, LineId, Stamp }
+import ./lines { Line, LineId }
+import ./rival { LineChange, Rival, comes_from, has_change }
 import ./settling
 
-// One addition or change of a line.
-data Write { line: LineId, by: Stamp, words: Text }
-
-pub type Rival { seen: Counts, pub readonly lines: List<Line>, writes: Set<Write> }
-  claim every write: Write { @writes.has(write) == has_write(@lines, write) }
-
-// One of these is that line, with those words from that write.
-spec fn has_write(lines: [Line], write: Write) -> Bool {
-  any line in lines { comes_from(line, write) }
-}
-
-spec fn comes_from(line: Line, write: Write) -> Bool {
-  line.id == write.line and line.words == write.words and line.written_by.has(write.by)
-}
-
-spec fn first_write(line: Line) -> Write {
+spec fn first_change(line: Line) -> LineChange {
   require line.written_by.size > 0
 
-  Write { line: line.id, by: line.written_by[0], words: line.words }
+  LineChange { line: line.id, by: line.written_by[0], words: line.words }
 }
 
-// Some rival has this write, and so does each one that has seen it.
-spec fn stands(write: Write, rivals: [Rival]) -> Bool {
-  (any rival in rivals { has_write(rival.lines, write) }) and every rival in rivals {
-    if rival.seen.of(write.by.author) >= write.by.number { has_write(rival.lines, write) }
+// Some rival has this change, and so does each one that has seen it.
+spec fn stands(change: LineChange, rivals: [Rival]) -> Bool {
+  (any rival in rivals { has_change(rival.lines, change) }) and every rival in rivals {
+    if rival.seen.of(change.by.author) >= change.by.number { has_change(rival.lines, change) }
   }
 }
 
-// Two writes of one line stand, and left different words.
+// Two changes of one line stand, and left different words.
 spec fn disagree(rivals: [Rival]) -> Bool {
-  any first: Write {
-    any second: Write {
+  any first: LineChange {
+    any second: LineChange {
       stands(first, rivals)
         and stands(second, rivals)
         and first.line == second.line
@@ -46,28 +31,13 @@ spec fn disagree(rivals: [Rival]) -> Bool {
   }
 }
 
-pub fn Rival.new(take seen: Counts, take lines: List<Line>) -> Rival {
-  var writes = Set<Write>()
-  for line in lines {
-    for stamp in line.written_by {
-      writes.add(Write { line: line.id, by: stamp, words: line.words })
-    }
-  }
-
-  Rival { seen, lines, writes }
-}
-
-pub fn Rival.has_seen(self, stamp: Stamp) -> Bool { @seen.of(stamp.author) >= stamp.number }
-
-fn Rival.has_replaced(self, write: Write) -> Bool { @has_seen(write.by) and not @writes.has(write) }
-
 // Returns none for a conflict.
 pub fn merge(rivals: [Rival]) -> List<Line>? {
   require rivals.size > 0
 
   // Rule 9. An addition or a change is left out just if a rival has seen it and no longer has it.
   claim if result is some(merged) {
-    every write: Write { has_write(merged, write) == stands(write, rivals) }
+    every change: LineChange { has_change(merged, change) == stands(change, rivals) }
   }
 
   // Rule 10. Each line is a rival's, unaltered, and none is there twice.
@@ -92,7 +62,7 @@ pub fn merge(rivals: [Rival]) -> List<Line>? {
   claim if result is some(merged) { settling.settles_seen_lines(merged, rivals) }
 
   found = try survivors(rivals)
-  prove every _, line in found { stands(first_write(line), rivals) }
+  prove every _, line in found { stands(first_change(line), rivals) }
 
   merged = try arrange(found, rivals)
   if landmarks.drops_a_line(merged, rivals) { return none }
@@ -100,52 +70,52 @@ pub fn merge(rivals: [Rival]) -> List<Line>? {
   merged
 }
 
-// The lines with a write that no rival has replaced. Returns none if two such writes disagree.
+// The lines with a change that no rival has replaced. Returns none if two such changes disagree.
 fn survivors(rivals: [Rival]) -> Map<LineId, Line>? {
   claim if result is some(found) {
     every id, line in found { line.id == id and line.written_by.size > 0 }
   }
 
   claim if result is some(found) {
-    every write: Write {
-      (found.get(write.line) is some(line) and comes_from(line, write)) == stands(write, rivals)
+    every change: LineChange {
+      (found.get(change.line) is some(line) and comes_from(line, change)) == stands(change, rivals)
     }
   }
 
   claim (result is none) == disagree(rivals)
 
-  var writes = Set<Write>()
+  var changes = Set<LineChange>()
   for at, rival in rivals {
-    invariant every write: Write {
-      writes.has(write) == any i in 0..at { has_write(rivals[i].lines, write) }
+    invariant every change: LineChange {
+      changes.has(change) == any i in 0..at { has_change(rivals[i].lines, change) }
     }
 
-    writes.add_all(rival.writes)
+    changes.add_all(rival.changes)
   }
 
   var survivors = Map<LineId, Line>()
-  prove every write: Write {
-    if stands(write, rivals) { writes.has(write) }
+  prove every change: LineChange {
+    if stands(change, rivals) { changes.has(change) }
   }
 
-  for write in writes {
+  for change in changes {
     invariant every id, line in survivors { line.id == id and line.written_by.size > 0 }
-    invariant every done: Write {
+    invariant every done: LineChange {
       (survivors.get(done.line) is some(line) and comes_from(line, done))
         == (stands(done, rivals) and not _rest.has(done))
     }
 
-    prove stands(write, rivals) == not rivals.any(rival => rival.has_replaced(write))
-    if rivals.any(rival => rival.has_replaced(write)) { continue }
-    unwritten = Line { id: write.line, words: write.words, written_by: [] }
-    edit line = survivors.get_or_insert(write.line, unwritten)
-    if line.words != write.words {
-      prove comes_from(line, first_write(line))
-      prove stands(first_write(line), rivals)
+    prove stands(change, rivals) == not rivals.any(rival => rival.has_replaced(change))
+    if rivals.any(rival => rival.has_replaced(change)) { continue }
+    unwritten = Line { id: change.line, words: change.words, written_by: [] }
+    edit line = survivors.get_or_insert(change.line, unwritten)
+    if line.words != change.words {
+      prove comes_from(line, first_change(line))
+      prove stands(first_change(line), rivals)
       return none
     }
 
-    line.written_by.push(write.by)
+    line.written_by.push(change.by)
   }
 
   survivors

@@ -1,3 +1,6 @@
+import ./counts { Counts }
+import ./lines { Stamp }
+
 // Here a text has spaces between its lines.
 fn start(author: Str, text: Str) -> Rival {
   var seen = Counts {}

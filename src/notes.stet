@@ -5,7 +5,8 @@ part proofs/copies
 import ./counts { Counts, is_at_least }
 import ./lineage { Lineage }
 import ./lines { Line, Stamp, is_line_of }
-import ./merging { Rival }
+import ./merging
+import ./rival { Rival }
 
 // What one edit made of a note. A deletion is a version too, so that a note can only go away
 // because someone deleted it.

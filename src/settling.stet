@@ -1,7 +1,7 @@
 // Says whether a merge's order comes from its rivals, wherever one of them has seen both lines.
 // Someone may have put such lines in an order that no rival still shows, so a merge mustn't guess.
 import ./lines { Line, LineId }
-import ./merging { Rival }
+import ./rival { Rival }
 
 // One rival has both lines, in this order.
 spec fn is_shown_above(upper: LineId, lower: LineId, rivals: [Rival]) -> Bool {
