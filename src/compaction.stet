@@ -37,7 +37,7 @@ pub fn reusable(listed: [Name], covers: Counts) -> SnapshotName? {
   for file in listed {
     :snapshot(snapshot) = file else continue
     if snapshot.covers != covers { continue }
-    if best is some(rival) and not snapshot.outranks(rival) { continue }
+    if best is some(so_far) and not snapshot.outranks(so_far) { continue }
     best = snapshot
   }
 

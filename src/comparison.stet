@@ -10,7 +10,7 @@ pub fn sources(before: [Str], after: [Str]) -> List<Int?> {
 
   var sources = List<Int?>(), next_old = 0
   for (kept_old, kept_new) in kept_pairs(before, after) + [(Int(before.size), Int(after.size))] {
-    // The stretch before these two pairs its lines off, from the top.
+    // The old and new lines since the last kept one pair off, from the top.
     while sources.size < kept_new {
       sources.push(if next_old < kept_old { some(next_old) } else { none })
       next_old += 1

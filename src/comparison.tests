@@ -8,7 +8,7 @@ fn compare(before: Str, after: Str) -> Text {
 
 fn letters(text: Str) -> List<Str> { List.filled_by(text.size, at => text[at..at + 1]) }
 
-test "each stretch changes its lines from the top, and removes or adds the rest" {
+test "between kept lines, a write changes lines from the top, and removes or adds the rest" {
   expect compare("abcd", "aXd") == "013"
   expect compare("abc", "XYbZW") == "0+12+"
   expect compare("abc", "aXbc") == "0+12"

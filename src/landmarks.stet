@@ -3,7 +3,8 @@
 import ./lines { Line, LineId }
 import ./rival { Rival }
 
-// How often each stretch has each line's words. Stretches are numbered from the top.
+// How often each stretch has each line's words. Landmarks divide a text into stretches, which are
+// numbered from the top.
 type Tally = Map<(Int, Str), Int>
 
 // This line has these words, and no other does.
