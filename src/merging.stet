@@ -1,10 +1,18 @@
-// Merges the lines of rivals that go back to the same fresh start. That takes no history: if a
-// rival has seen a change of a line and doesn't have it, someone has since changed or removed that
-// line.
+// Merges a note's rivals line by line, or says why they conflict. That takes no history: if a rival
+// has seen a line's change and doesn't have it, someone has since changed or removed that line.
 import ./landmarks
 import ./lines { Line, LineId }
+import ./notes { Version }
 import ./rival { LineChange, Rival, comes_from, has_change }
 import ./settling
+
+// Every reason for a conflict, in the order that they're looked for. The user isn't told which.
+pub type Conflict =
+  | different_starts  // the rivals go back to different fresh starts
+  | different_words   // they've changed one line to different words
+  | no_order_fits     // no order of the lines fits them all
+  | dropped_line      // the merge would break rule 14
+  | guessed_order     // it would break rule 15
 
 spec fn first_change(line: Line) -> LineChange {
   require line.written_by.size > 0
@@ -31,58 +39,69 @@ spec fn disagree(rivals: [Rival]) -> Bool {
   }
 }
 
-// Returns none for a conflict.
-pub fn merge(rivals: [Rival]) -> List<Line>? {
+// Fails with a Conflict if they don't merge.
+pub fn merge(rivals: [Version]) -> List<Line> {
+  claim if succeeds {
+    every line in result {
+      any rival in rivals { rival.has_line(line.words) }
+    }
+  }
+
+  if rivals.any(rival => rival.start() != rivals[0].start()) { fail Conflict.different_starts }
+  merge_lines(rivals.map(rival => Rival(rival.seen, rival.lines())))
+}
+
+fn merge_lines(rivals: [Rival]) -> List<Line> {
   require rivals.size > 0
 
   // Rule 9. An addition or a change is left out just if a rival has seen it and no longer has it.
-  claim if result is some(merged) {
-    every change: LineChange { has_change(merged, change) == stands(change, rivals) }
+  claim if succeeds {
+    every change: LineChange { has_change(result, change) == stands(change, rivals) }
   }
 
   // Rule 10. Each line is a rival's, unaltered, and none is there twice.
-  claim if result is some(merged) {
-    every line in merged {
+  claim if succeeds {
+    every line in result {
       any rival in rivals {
         any held in rival.lines { held.id == line.id and held.words == line.words }
       }
     }
   }
 
-  claim if result is some(merged) {
-    every j in 0..merged.size {
-      every i in 0..j { merged[i].id != merged[j].id }
+  claim if succeeds {
+    every j in 0..result.size {
+      every i in 0..j { result[i].id != result[j].id }
     }
   }
 
   // Rule 14. Words that every rival has between the same landmarks are still there.
-  claim if result is some(merged) { landmarks.keeps_shared_words(merged, rivals) }
+  claim if succeeds { landmarks.keeps_shared_words(result, rivals) }
 
   // Rule 15. If a rival has seen two lines, their order is one that the rivals gave them.
-  claim if result is some(merged) { settling.settles_seen_lines(merged, rivals) }
+  claim if succeeds { settling.settles_seen_lines(result, rivals) }
 
-  found = try survivors(rivals)
+  found = survivors(rivals)
   prove every _, line in found { stands(first_change(line), rivals) }
 
-  merged = try arrange(found, rivals)
-  if landmarks.drops_a_line(merged, rivals) { return none }
-  if settling.guesses_an_order(merged, rivals) { return none }
+  merged = arrange(found, rivals)
+  if landmarks.drops_a_line(merged, rivals) { fail Conflict.dropped_line }
+  if settling.guesses_an_order(merged, rivals) { fail Conflict.guessed_order }
   merged
 }
 
-// The lines with a change that no rival has replaced. Returns none if two such changes disagree.
-fn survivors(rivals: [Rival]) -> Map<LineId, Line>? {
-  claim if result is some(found) {
-    every id, line in found { line.id == id and line.written_by.size > 0 }
+// The lines with a change that no rival has replaced.
+fn survivors(rivals: [Rival]) -> Map<LineId, Line> {
+  claim if succeeds {
+    every id, line in result { line.id == id and line.written_by.size > 0 }
   }
 
-  claim if result is some(found) {
+  claim if succeeds {
     every change: LineChange {
-      (found.get(change.line) is some(line) and comes_from(line, change)) == stands(change, rivals)
+      (result.get(change.line) is some(line) and comes_from(line, change)) == stands(change, rivals)
     }
   }
 
-  claim (result is none) == disagree(rivals)
+  claim fails == disagree(rivals)
 
   var changes = Set<LineChange>()
   for at, rival in rivals {
@@ -112,7 +131,7 @@ fn survivors(rivals: [Rival]) -> Map<LineId, Line>? {
     if line.words != change.words {
       prove comes_from(line, first_change(line))
       prove stands(first_change(line), rivals)
-      return none
+      fail Conflict.different_words
     }
 
     line.written_by.push(change.by)
@@ -121,22 +140,21 @@ fn survivors(rivals: [Rival]) -> Map<LineId, Line>? {
   survivors
 }
 
-// Puts the lines in the order that they have in each rival, or returns none if there's no such
-// order.
-fn arrange(take unplaced: Map<LineId, Line>, rivals: [Rival]) -> List<Line>? {
+// Puts the lines in the order that they have in each rival.
+fn arrange(take unplaced: Map<LineId, Line>, rivals: [Rival]) -> List<Line> {
   proved require every id, line in unplaced { line.id == id }
 
-  claim if result is some(placed) {
-    every line in placed { (old unplaced).get(line.id) == line }
+  claim if succeeds {
+    every line in result { (old unplaced).get(line.id) == line }
   }
 
-  claim if result is some(placed) {
-    every _, line in old unplaced { placed.has(line) }
+  claim if succeeds {
+    every _, line in old unplaced { result.has(line) }
   }
 
-  claim if result is some(placed) {
-    every j in 0..placed.size {
-      every i in 0..j { placed[i].id != placed[j].id }
+  claim if succeeds {
+    every j in 0..result.size {
+      every i in 0..j { result[i].id != result[j].id }
     }
   }
 
@@ -167,7 +185,8 @@ fn arrange(take unplaced: Map<LineId, Line>, rivals: [Rival]) -> List<Line>? {
     }
   }
 
-  if unplaced.is_empty() { placed } else { none }
+  if not unplaced.is_empty() { fail Conflict.no_order_fits }
+  placed
 }
 
 // Chooses between two lines that could both come next. If one device added both, some rival has

@@ -1,5 +1,6 @@
 import ./counts { Counts }
 import ./lines { Stamp }
+import ./notes { Notes, combined, edited }
 
 // Here a text has spaces between its lines.
 fn start(author: Str, text: Str) -> Rival {
@@ -13,20 +14,26 @@ fn write_over(rivals: [Rival], author: Str, text: Str) -> Rival {
   for rival in rivals { seen.raise_all(rival.seen) }
   stamp = Stamp { author, number: seen.of(author) + 1 }
   seen.raise(author, stamp.number)
-  shown = merge(rivals) else panic("these rivals merge")
+  shown = merge_lines(rivals) catch _ { panic("these rivals merge") }
   Rival(seen, lines.rewrite(shown, text.replace(" ", "\n"), stamp))
 }
 
 fn Rival.then(self, author: Str, text: Str) -> Rival { write_over([self], author, text) }
 
 fn outcome(rivals: [Rival]) -> Text {
-  if merge(rivals) is some(merged) { lines.text_of(merged).replace("\n", " ") } else { "conflict" }
+  merged = merge_lines(rivals) catch _ { return "conflict" }
+  lines.text_of(merged).replace("\n", " ")
 }
 
 test "additions, changes and removals all apply, even on neighboring lines" {
   base = start("a", "1 2 3")
   expect outcome([base.then("a", "one 2 3"), base.then("b", "1 3"), base.then("c", "1 2 new 3")])
     == "one new 3"
+}
+
+test "rivals from different fresh starts conflict" {
+  both = combined(edited(Notes {}, "a", "1"), edited(Notes {}, "b", "2"))
+  expect merge(both.by_title["list"].rivals()) fails :different_starts
 }
 
 test "a changed line survives just the removals that didn't see the change" {
@@ -42,15 +49,15 @@ test "changes to the same words count once, but each has to be seen to be replac
   both = write_over([ours, theirs], "a", "one two 3")
   expect outcome([ours, theirs]) == "one two"
   expect outcome([both, ours.then("c", "1")]) == "one two 3"
-  expect outcome([both, ours.then("c", "1 TWO")]) == "conflict"
+  expect merge_lines([both, ours.then("c", "1 TWO")]) fails :different_words
   expect outcome([both, write_over([ours, theirs], "c", "one TWO")]) == "one TWO 3"
 }
 
 test "different changes of a line conflict, until one is changed to match or removed" {
   base = start("a", "1 2")
   (ours, theirs) = (base.then("a", "1 two"), base.then("b", "1 TWO"))
-  expect outcome([ours, theirs]) == "conflict"
-  expect outcome([ours.then("a", "1 2"), theirs]) == "conflict"
+  expect merge_lines([ours, theirs]) fails :different_words
+  expect merge_lines([ours.then("a", "1 2"), theirs]) fails :different_words
   expect outcome([ours.then("a", "one TWO"), theirs]) == "one TWO"
   expect outcome([ours.then("a", "1"), theirs]) == "1 TWO"
 }
@@ -69,7 +76,7 @@ test "rivals conflict if their merge would drop a landmark" {
   (ours, theirs) = (base.then("a", "1 two"), base.then("b", "1 two"))
   first = write_over([ours.then("a", "1"), theirs], "a", "one two")
   second = write_over([theirs.then("b", "1"), ours], "b", "1 two")
-  expect outcome([first, second]) == "conflict"
+  expect merge_lines([first, second]) fails :dropped_line
 }
 
 // The test that calls this runs once for each text of up to four lines, each "x" or "y".
@@ -119,16 +126,18 @@ test "a choice of order goes by who added the line, and not who changed it or wr
 test "a merge never chooses between one device's lines, since a rival has seen both" {
   base = start("a", "1 2")
   changed = base.then("b", "1 two")
-  expect outcome([base.then("a", "1").then("a", "1 x"), changed]) == "conflict"
-  expect outcome([base.then("a", "2").then("a", "two"), base.then("b", "1").then("b", "one")])
-    == "conflict"
+  expect merge_lines([base.then("a", "1").then("a", "1 x"), changed]) fails :guessed_order
+  expect merge_lines([
+    base.then("a", "2").then("a", "two"),
+    base.then("b", "1").then("b", "one"),
+  ]) fails :guessed_order
 }
 
 test "any rival can settle the order of two lines, but not through a line that's removed" {
   base = start("a", "1 2 3")
   (top, bottom) = (base.then("a", "one 2"), base.then("b", "2 three"))
   expect outcome([top, bottom]) == "one 2 three"
-  expect outcome([top, bottom, base.then("c", "")]) == "conflict"
+  expect merge_lines([top, bottom, base.then("c", "")]) fails :guessed_order
   expect outcome([top, bottom, base.then("c", "1 3")]) == "one three"
 }
 
@@ -138,6 +147,6 @@ test "rivals conflict if no order fits them all, but a removed line has no say" 
   with_the_middle = write_over([top, bottom], "b", "z 1 a")
   without_it = write_over([top, bottom, base.then("c", "")], "c", "a z")
   expect outcome([top, bottom, base.then("c", "")]) == "a z"
-  expect outcome([with_the_middle, without_it]) == "conflict"
+  expect merge_lines([with_the_middle, without_it]) fails :no_order_fits
   expect outcome([with_the_middle, without_it.then("c", "a")]) == "a"
 }

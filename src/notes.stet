@@ -5,8 +5,6 @@ part proofs/copies
 import ./counts { Counts, is_at_least }
 import ./lineage { Lineage }
 import ./lines { Line, Stamp, is_line_of }
-import ./merging
-import ./rival { Rival }
 
 // What one edit made of a note. A deletion is a version too, so that a note can only go away
 // because someone deleted it.
@@ -276,18 +274,6 @@ pub spec fn Notes.leads_to(self, title: Text, next: Version) -> Bool {
 // In order of their authors' names, so that it makes no difference which arrived first.
 pub fn Note.rivals(self) -> List<Version> {
   @versions.filter(version => version.text is not none).sorted_by(version => version.author[..])
-}
-
-// Returns none for a conflict.
-pub fn merge_lines(rivals: [Version]) -> List<Line>? {
-  claim if result is some(merged) {
-    every line in merged {
-      any rival in rivals { rival.has_line(line.words) }
-    }
-  }
-
-  if rivals.any(rival => rival.start() != rivals[0].start()) { return none }
-  merging.merge(rivals.map(rival => Rival(rival.seen, rival.lines())))
 }
 
 pub spec fn Notes.has_text(self, title: Text, text: Text) -> Bool {

@@ -1,6 +1,7 @@
 // What the user sees of a set of notes: each is one plain text, a merge or a conflict.
 import ./lines
-import ./notes { Notes, merge_lines }
+import ./merging
+import ./notes { Notes }
 
 // A whole text, and the device that wrote it.
 pub data Wording { author: Text, text: Text }
@@ -56,7 +57,7 @@ pub fn view_of(notes: Notes, title: Str) -> View? {
   if wordings is [only] { return :plain(only.text) }
   prove notes.has_text(title, wordings[0].text) and notes.has_text(title, wordings[1].text)
   rivals = notes.by_title[title].rivals()
-  merged = merge_lines(rivals) else return :conflict(wordings)
+  merged = merging.merge(rivals) catch _ { return :conflict(wordings) }
   :merged(lines.text_of(merged), rivals.map(rival => copy rival.author))
 }
 
@@ -65,7 +66,7 @@ pub spec fn appears_as(notes: Notes, title: Text, view: View) -> Bool {
   match view {
     :plain(only) => every text: Text { (text == only) == notes.has_text(title, text) }
     :merged(text, _) => notes.by_title.get(title) is some(note)
-      and merge_lines(note.rivals()) is some(merged)
+      and merging.merge(note.rivals()) returns merged
       and text == lines.text_of(merged)
       and every line in merged {
         any held in note.versions { held.has_line(line.words) }

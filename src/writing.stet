@@ -3,7 +3,8 @@ import ./comparison
 import ./counts { Counts }
 import ./lineage { Lineage }
 import ./lines { Line }
-import ./notes { Note, Notes, Version, merge_lines }
+import ./merging
+import ./notes { Note, Notes, Version }
 
 // Why a write starts afresh, instead of being compared with the text that its device shows.
 type Afresh =
@@ -55,7 +56,7 @@ fn merged_lines(note: Note) -> List<Line> {
     fail Afresh.identical_rivals
   }
 
-  merged = merge_lines(note.rivals()) else fail Afresh.conflict
+  merged = merging.merge(note.rivals()) catch _ { fail Afresh.conflict }
   if merged.size > comparison.max_lines { fail Afresh.too_long }
   merged
 }
