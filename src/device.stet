@@ -65,10 +65,12 @@ type Stage =
   | downloading(Downloads, Pass)
   | putting(Name, contents: List<u8>)
   | checking_changes(ChangesName)
-  | checking_snapshot(SnapshotName)  // that this job has put
-  | checking_listed(SnapshotName)    // that it means to reuse
+  | checking_snapshot(SnapshotName, Origin)
   | listing_again(Verified)
   | clearing(Clearing)
+
+// Whether a job has just put the snapshot that it checks, or means to reuse a listed one.
+type Origin = just_put | listed
 
 // The next one is at the end.
 type Downloads = List<Name> where it.size > 0
@@ -176,7 +178,7 @@ pub fn Device.request(self) -> Request? {
     :downloading(queue, _) => :get(queue[queue.size - 1].path())
     :putting(name, contents) => :put(name.path(), contents)
     :checking_changes(file) => :get(Name.changes(file).path())
-    :checking_snapshot(file) | :checking_listed(file) => :get(Name.snapshot(file).path())
+    :checking_snapshot(file, _) => :get(Name.snapshot(file).path())
     :clearing(clearing) => :delete(clearing.next_file().path())
   }
 }
@@ -257,22 +259,17 @@ fn Device.after(edit self, take stage: Stage, reply: Reply) -> Next {
     }
     :putting(name, _) => match name {
       :changes(file) => :carry_on(:checking_changes(file))
-      :snapshot(file) => :carry_on(:checking_snapshot(file))
+      :snapshot(file) => :carry_on(:checking_snapshot(file, :just_put))
     }
     :checking_changes(file) => if @read(:changes(file), reply) {
       @upload()
     } else {
       :setback(@put_changes())
     }
-    :checking_snapshot(file) => if @check_snapshot(file, reply) is some(snapshot) {
-      :advance(:listing_again(snapshot))
-    } else {
-      :setback(@put_snapshot())
-    }
-    :checking_listed(file) => if @check_snapshot(file, reply) is some(snapshot) {
-      :advance(:listing_again(snapshot))
-    } else {
-      :advance(@put_snapshot())  // A listed file that's gone or damaged isn't a setback.
+    :checking_snapshot(file, origin) => match @check_snapshot(file, reply) {
+      some(snapshot) => :advance(:listing_again(snapshot))
+      none if origin is :just_put => :setback(@put_snapshot())
+      none => :advance(@put_snapshot())  // A listed file that's gone or damaged isn't a setback.
     }
     :listing_again(snapshot) => clear(Clearing.plan(snapshot, @read_listing(reply)))
     :clearing(clearing) => clear(clearing.rest())
@@ -366,13 +363,14 @@ fn Device.reuse_or_put_snapshot(edit self, paths: [Text]) -> Stage {
 
   // Reusing a snapshot uses up no generation, and one that was verified isn't downloaded again.
   claim result is :putting(_, _) or identical(self, old self)
-  claim if result is :checking_listed(name) {
+  claim if result is :checking_snapshot(name, _) {
     every known in @intact { known.name != name }
   }
 
   listed = paths.filter_map(path => names.parse(path))
   name = compaction.reusable(listed, @history.covers) else return @put_snapshot()
-  known = @intact.first_where(snapshot => snapshot.name == name) else return :checking_listed(name)
+  known = @intact.first_where(snapshot => snapshot.name == name)
+    else return :checking_snapshot(name, :listed)
   :listing_again(known)
 }
 

@@ -80,7 +80,7 @@ spec fn is_reading(stage: Stage) -> Bool { stage is :listing(_) | :downloading(_
 
 // The ways in which a compaction can go on from its sync.
 spec fn follows_sync(stage: Stage) -> Bool {
-  stage is :putting(_, _) | :checking_listed(_) | :listing_again(_)
+  stage is :putting(_, _) | :checking_snapshot(_, :listed) | :listing_again(_)
 }
 
 // No chain of these goes on forever, since there are three passes and each one's queue shrinks.

@@ -12,6 +12,4 @@ spec fn is_needless(stage: Stage, paths: [Text]) -> Bool {
 }
 
 // If the snapshot that's fetched here isn't verified, the device puts a new one.
-spec fn checks_snapshot(stage: Stage) -> Bool {
-  stage is :checking_snapshot(_) | :checking_listed(_)
-}
+spec fn checks_snapshot(stage: Stage) -> Bool { stage is :checking_snapshot(_, _) }

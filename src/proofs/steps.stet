@@ -17,7 +17,7 @@ spec fn awaited_in(stage: Stage) -> Name? {
   match stage {
     :downloading(queue, _) => queue[queue.size - 1]
     :checking_changes(file) => Name.changes(file)
-    :checking_snapshot(file) | :checking_listed(file) => Name.snapshot(file)
+    :checking_snapshot(file, _) => Name.snapshot(file)
     :listing(_) | :putting(_, _) | :listing_again(_) | :clearing(_) => none
   }
 }
