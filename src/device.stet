@@ -56,8 +56,8 @@ pub table Goal | noun: Str {
 pub type Job {
   pub readonly goal: Goal,
   stage: Stage,
-  setbacks: Int,
-  listed: List<Text>,  // the paths in a compaction's latest listing
+  setbacks: Int,       // in a row
+  listed: List<Name>,  // for a compaction, the files in its sync's latest listing
 }
 
 type Stage =
@@ -209,17 +209,18 @@ pub fn Device.receive(edit self, reply: Reply) {
     @has_moved_on(was)
   }
 
-  // A compaction goes by its last listing, and puts no snapshot that it could try to reuse.
+  // A compaction goes by its sync's last listing, and puts no snapshot that it could try to reuse.
   claim if old @activity is :busy(was) and @activity is :busy(job) and job.goal is :compact {
-    job.listed == (if reply is :listing(paths) { paths } else { was.listed })
+    keeps_listing(was.stage, reply, was.listed, job.listed)
       and (checks_snapshot(was.stage) or not is_needless(job.stage, job.listed))
   }
 
   :busy(job) = replace(edit @activity, :idle) else panic("the device is busy")
   Job { goal, stage, setbacks, listed: earlier } = take job
   var listed = earlier
-  if goal is :compact and reply is :listing(paths) { listed = paths }
-  @activity = match @after(stage, reply) {
+  outcome = @after(stage, reply, edit listed)
+  if goal is :sync { listed = [] }  // It may be large, and only a compaction looks at it again.
+  @activity = match take outcome {
     :advance(next) => :busy(Job { goal, stage: next, setbacks: 0, listed })
     :carry_on(next) => :busy(Job { goal, stage: next, setbacks, listed })
     :setback(_) if setbacks + 1 >= patience => :gave_up(goal)
@@ -230,7 +231,7 @@ pub fn Device.receive(edit self, reply: Reply) {
   }
 }
 
-fn Device.after(edit self, take stage: Stage, reply: Reply) -> Next {
+fn Device.after(edit self, take stage: Stage, reply: Reply, edit listed: List<Name>) -> Next {
   claim (reply is :contents(_) and reads_changes(old stage)) or identical(@notes, old @notes)
   claim @notes.accounts_for(old @notes)
   claim @has_taken_in(old self, wanted_in(old stage), reply), @keeps_edits_of(old self)
@@ -239,6 +240,7 @@ fn Device.after(edit self, take stage: Stage, reply: Reply) -> Next {
   claim if (old self).is_thorough_at(old stage) { @stays_thorough(result) }
   claim if is_reading(old stage) and reply is not :failed { @moves_on(old stage, result) }
   claim if result.stage() is some(:putting(:snapshot(_), _)) { checks_snapshot(old stage) }
+  claim keeps_listing(old stage, reply, old listed, listed)
 
   // A put isn't repeated, or believed. Whatever its reply, the file is read back.
   if reply is :failed and stage is not :putting(_, _) { return :setback(stage) }
@@ -278,9 +280,7 @@ fn Device.after(edit self, take stage: Stage, reply: Reply) -> Next {
 
 // Returns the names in a listing, and remembers that those files exist.
 fn Device.read_listing(edit self, reply: Reply) -> List<Name> {
-  claim every name: Name {
-    if is_listed(name, reply) { is_among(name, result) }
-  }
+  claim every name: Name { is_among(name, result) == is_listed(name, reply) }
 
   :listing(paths) = reply else panic("storage answers a list with a listing")
   listed = paths.filter_map(path => names.parse(path))
@@ -358,8 +358,8 @@ fn Device.put_changes(edit self) -> Stage {
 }
 
 // A name doesn't show that its file is whole, so nothing is deleted on the strength of that alone.
-fn Device.reuse_or_put_snapshot(edit self, paths: [Text]) -> Stage {
-  claim not is_needless(result, paths)
+fn Device.reuse_or_put_snapshot(edit self, listed: [Name]) -> Stage {
+  claim not is_needless(result, listed)
 
   // Reusing a snapshot uses up no generation, and one that was verified isn't downloaded again.
   claim result is :putting(_, _) or identical(self, old self)
@@ -367,7 +367,6 @@ fn Device.reuse_or_put_snapshot(edit self, paths: [Text]) -> Stage {
     every known in @intact { known.name != name }
   }
 
-  listed = paths.filter_map(path => names.parse(path))
   name = compaction.reusable(listed, @history.covers) else return @put_snapshot()
   known = @intact.first_where(snapshot => snapshot.name == name)
     else return :checking_snapshot(name, :listed)
