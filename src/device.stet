@@ -80,8 +80,13 @@ data Pass { number: Int, lost: List<Name> = [] }
 
 spec fn reads_changes(stage: Stage) -> Bool { stage is :downloading(_, _) | :checking_changes(_) }
 
-// What a reply leads to.
-type Next = advance(Stage) | setback(Stage) | carry_on(Stage) | synced | finish
+// What a reply leads to. The first three differ only in how they count toward giving up.
+type Next =
+  | advance(Stage)   // progress, which ends a row of setbacks
+  | setback(Stage)   // one more in the row
+  | carry_on(Stage)  // neither, since a put's reply doesn't show whether the file arrived
+  | synced           // the sync is over, though a compaction may go on
+  | finish
 
 pub fn Device.new(name: Str) -> Device { Device { name } }
 
@@ -218,19 +223,27 @@ pub fn Device.receive(edit self, reply: Reply) {
   :busy(job) = replace(edit @activity, :idle) else panic("the device is busy")
   Job { goal, stage, setbacks, listed: earlier } = take job
   var listed = earlier
-  outcome = @after(stage, reply, edit listed)
-  if goal is :sync { listed = [] }  // It may be large, and only a compaction looks at it again.
-  @activity = match take outcome {
-    :advance(next) => :busy(Job { goal, stage: next, setbacks: 0, listed })
-    :carry_on(next) => :busy(Job { goal, stage: next, setbacks, listed })
-    :setback(_) if setbacks + 1 >= patience => :gave_up(goal)
-    :setback(next) => :busy(Job { goal, stage: next, setbacks: setbacks + 1, listed })
+  (next, in_a_row) = match @after(stage, reply, edit listed) {
+    :advance(next) => (next, 0)
+    :setback(next) => (next, setbacks + 1)
+    :carry_on(next) => (next, setbacks)
     :synced if goal is :compact and not @history.covers.by_device.is_empty() =>
-      :busy(Job { goal, stage: @reuse_or_put_snapshot(listed), setbacks: 0, listed })
-    :synced | :finish => :idle
+      (@reuse_or_put_snapshot(listed), 0)
+    :synced | :finish => return
+  }
+
+  if goal is :sync { listed = [] }  // It may be large, and only a compaction looks at it again.
+
+  // Giving up drops `next`. If that's a put, it has already taken its name, so the next job skips
+  // that name. No harm comes of it, since names only have to be new.
+  @activity = if in_a_row < patience {
+    :busy(Job { goal, stage: next, setbacks: in_a_row, listed })
+  } else {
+    :gave_up(goal)
   }
 }
 
+// Acts on the reply to this stage's request. A sync's listing replaces `listed`.
 fn Device.after(edit self, take stage: Stage, reply: Reply, edit listed: List<Name>) -> Next {
   claim (reply is :contents(_) and reads_changes(old stage)) or identical(@notes, old @notes)
   claim @notes.accounts_for(old @notes)
