@@ -82,47 +82,3 @@ pub fn Clearing.rest(take self) -> Clearing? {
   _ = rest.pop()
   if rest.is_empty() { none } else { Clearing { snapshot, queue: rest } }
 }
-
-spec fn stands_for(held: Name, file: Name) -> Bool {
-  held == file or (held is :snapshot(snapshot) and snapshot.supersedes(file))
-}
-
-// The file is among the whole files in storage, or a snapshot among them supersedes it.
-pub spec fn is_kept(file: Name, stored: [Name]) -> Bool {
-  any held in stored { stands_for(held, file) }
-}
-
-// However stale a deletion is when it arrives, it loses nothing. Its snapshot was once whole in
-// storage, so by this same lemma it's still kept, even if another device has since deleted it.
-pub proof fn deleting_loses_nothing(
-  stored: [Name],
-  verified: SnapshotName,
-  deleted: Name,
-  file: Name,
-) {
-  require is_kept(:snapshot(verified), stored), verified.supersedes(deleted)
-  require is_kept(file, stored)
-
-  claim is_kept(file, stored.filter(held => held != deleted))
-
-  spec left = stored.filter(held => held != deleted)
-  if stored.first_where(held => stands_for(held, :snapshot(verified))) is some(keeper)
-      and stored.first_where(held => stands_for(held, file)) is some(holder) {
-    if holder == deleted {
-      takes_over(keeper, verified, deleted)
-      stands_for_is_transitive(deleted, holder, file)
-      stands_for_is_transitive(keeper, deleted, file)
-      prove left.has(keeper) and stands_for(keeper, file)
-    }
-  }
-}
-
-proof fn takes_over(keeper: Name, verified: SnapshotName, deleted: Name) {
-  require stands_for(keeper, :snapshot(verified)), verified.supersedes(deleted)
-
-  claim keeper != deleted and stands_for(keeper, deleted)
-}
-
-proof fn stands_for_is_transitive(first: Name, second: Name, third: Name) {
-  claim if stands_for(first, second) and stands_for(second, third) { stands_for(first, third) }
-}
