@@ -1,6 +1,6 @@
 // What one device has read from storage, and which files it knows that it still lacks.
 import ./counts { Counts, Number }
-import ./ledger { Ledger, adding_a_file, adding_a_snapshot }
+import ./proofs/ledger { Ledger, adding_a_file, adding_a_snapshot }
 import ./names { FileId, Name }
 import ./notes { Notes }
 

@@ -1,7 +1,7 @@
 // All the edits that have been made in a run, and why their version vectors can be trusted. Like
 // the ledger, this is only for proofs.
-import ./counts { is_at_least }
-import ./notes { Notes, Version, copies_are_equal }
+import ../counts { is_at_least }
+import ../notes { Notes, Version, copies_are_equal }
 
 pub data Edit { title: Text, version: Version }
 

@@ -1,10 +1,10 @@
 // What a file has to hold, given what the devices have put in their change files. This is only for
 // proofs: no device could keep such a record.
-import ./counts { Counts }
+import ../counts { Counts }
 import ./edits { Edit, are_genuine }
-import ./files
-import ./names { FileId, Name, has_changes }
-import ./notes { Notes, Version, equal_notes_match }
+import ../files
+import ../names { FileId, Name, has_changes }
+import ../notes { Notes, Version, equal_notes_match }
 
 // Every change file that its author has closed, whether or not it's in storage.
 pub spec data Ledger { files: SpecMap<FileId, Notes> }
