@@ -54,8 +54,8 @@ pub fn World.run(edit self, command: Command) -> List<Text> {
 
   match command {
     :add_devices(names) => for name in names { @add(name) }
-    :write(name, title, text) => @write(name, title, text)
-    :delete(name, title) => @delete(name, title)
+    :write(name, title, text) => @change(name, title, text)
+    :delete(name, title) => @change(name, title, none)
     :run(goal, names) => {
       @start(goal, names)
       @finish(names)
@@ -87,27 +87,23 @@ fn World.add(edit self, name: Str) {
   @devices[name] = Device.new(name)
 }
 
-fn World.write(edit self, name: Str, title: Str, text: Str) {
-  @devices[name].write(title, text)
-  spec made = (old @devices)[name].next_edit(title, text)
-  @edits = proof_only(@edits + [made])
-  proof a_local_change_is_explained(@record, @network.sent, (old @devices)[name], @devices[name])
-  proof an_edit_is_traced(@record.ledger, old @edits, made, old @devices, @devices)
-}
-
-fn World.delete(edit self, name: Str, title: Str) {
-  claim if (old @devices)[name].notes.shows(title) {
-    adds_edit(old @edits, @edits, name, title, none)
+// Writes a note, or deletes it if there's no text.
+fn World.change(edit self, name: Str, title: Str, text: Str?) {
+  claim if text is not none or (old @devices)[name].notes.shows(title) {
+    adds_edit(old @edits, @edits, name, title, text)
   } else {
     identical(@edits, old @edits)
   }
 
-  if not @devices[name].delete(title) {
+  if text is some(written) {
+    @devices[name].write(title, written)
+  } else if not @devices[name].delete(title) {
     @output.push("{name} has no note {report.quote(title)}, so it deleted nothing")
     return
   }
 
-  spec made = (old @devices)[name].next_edit(title, none)
+  prove @devices[name].reads_thoroughly()
+  spec made = (old @devices)[name].next_edit(title, text)
   @edits = proof_only(@edits + [made])
   proof a_local_change_is_explained(@record, @network.sent, (old @devices)[name], @devices[name])
   proof an_edit_is_traced(@record.ledger, old @edits, made, old @devices, @devices)
