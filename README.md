@@ -1,32 +1,79 @@
 # notesync
 
-Rules by which devices sync notes through storage that can only put, list, get and delete files,
-with no server to coordinate them. The command runs those rules on a simulated network, from a script
-of edits, syncs, crashes and faults. It reports each device's notes, its missing files and the
-storage that's used.
+This program is for a developer who wants a notes app to sync without running a server. It has the
+rules by which devices share notes through storage that can only put, list, get and delete files. The
+command tries those rules on simulated devices, from a script of edits, syncs, crashes and faults. It
+then reports each device's notes, the files that it's missing and the storage that's used.
 
-    stet build                            # writes tmp/main
+When a device *syncs*, it reads the files that are new to it, and uploads its own edits in a numbered
+*change file*. Any device may also *compact*: it combines change files into one *snapshot*, and deletes
+the files that the snapshot covers. Meanwhile listings may lag, requests may fail or repeat, and an
+upload may be *torn*, which means that it's cut short and leaves a damaged file.
+
+It's proved that a file is only deleted once a snapshot has all its changes, that a file which is missing
+from a listing never deletes a note, and that compacting alters no text. It's only tested that syncing
+gets every edit to every device, and that a merged text has lost no line.
+[What's proved](#whats-proved) and [What's only tested](#whats-only-tested) have the details.
+
+## A first run
+This script is in examples/first.txt.
+
+    devices phone laptop
+    write phone list "milk\neggs"
+    sync phone
+    sync laptop
+
+    # Each changes a different line, and the laptop's upload is cut short.
+    write phone list "oat milk\neggs"
+    write laptop list "milk\n6 eggs"
+    fault laptop put tear
+    sync laptop
+    report
+
+    compact phone
+    sync laptop
+
+Build the program with `stet build`, which writes tmp/main, and then run the script.
+
+    tmp/main examples/first.txt
+
+It prints the report that the script asks for, and another at the end.
+
+    == report at tick 10
+    phone: 1 note
+      "list" = "oat milk\neggs"
+      unconfirmed edits: "list"
+      missing files: none
+      unseen files: changes/laptop/1
+    laptop: 1 note
+      "list" = "milk\n6 eggs"
+      missing files: none
+    storage: 3 files, 284 bytes (peak 284 bytes)
+      changes/laptop/1/try-1: 65 bytes, damaged
+      changes/laptop/1/try-2: 130 bytes
+      changes/phone/1/try-1: 89 bytes
+    == report at tick 23
+    phone: 1 note
+      "list" = "oat milk\n6 eggs" (merged from laptop, phone)
+      missing files: none
+    laptop: 1 note
+      "list" = "oat milk\n6 eggs" (merged from laptop, phone)
+      missing files: none
+    storage: 1 file, 204 bytes (peak 610 bytes)
+      snapshots/phone/1/laptop=1,phone=2: 204 bytes
+
+In the first report, the laptop has found its upload torn and sent it again, and the phone has yet to
+see it. In the second, both show the two edits merged, and one snapshot has replaced all the files.
+
+The other examples show harder cases, and the command's three options.
+
     tmp/main examples/gap.txt             # a listing leaves a file out during a compaction
+    tmp/main --no-sizes examples/gap.txt  # the same reports, with no byte counts
     tmp/main --trace examples/race.txt    # two compactions and a crash, request by request
     tmp/main --seed 7 examples/storm.txt  # random faults and lags, the same for the same seed
-    tmp/main --no-sizes examples/gap.txt  # the same report, with no byte counts
 
-With no file, it reads standard input. It exits with 1 for a mistake in the script, and with 2 for a
-wrong option or a file that can't be read. In both cases nothing runs.
-
-## Limits for an app that uses these rules
-- **The app has to give a new name to a device that's reinstalled or restored from a backup.
-  Otherwise edits can be lost without warning.** The program doesn't name installs by itself.
-- **Only the devices may write to their storage.** A file name of the right form is believed, and a
-  forged one with a huge number would stop every device that lists it.
-- **Every device has to be updated.** The program from before merging takes today's files for damaged
-  ones. One that merges by older rules reads them, but may show a merge where today's shows a conflict.
-- **Device names should be short.** A snapshot's name grows with each device that has ever sent an
-  edit. With seven UUIDs for names, its last part is 272 bytes, and many file systems stop at 255.
-- **A device that never comes back may leave a torn change file.** That file is reported as missing for
-  good, and every later sync makes three listings and downloads it three times.
-- **A deleted note's title stays in storage for good,** where anyone who can read the storage can read
-  it. Snapshots keep it, without its text, so that an old file can't bring the note back.
+With no file, the command reads standard input. It exits with 1 for a mistake in the script, and with 2
+for a wrong option or a file that can't be read. In both cases nothing runs.
 
 ## Scripts
 Each line has a command, and `#` starts a comment. Quote a word that has spaces as a JSON string, as
@@ -64,30 +111,19 @@ file may come later. So a slip there hides nothing, and the script goes on.
 | `tear` | Half of the upload, download or listing is lost, and nobody is told. A delete is unharmed |
 
 ## Reports
-This is part of the first report from examples/gap.txt.
-
-    laptop: 2 notes
-      "idea" = "a boat"
-      "list" = "milk"
-      missing files: changes/phone/2
-    storage: 3 files, 260 bytes (peak 344 bytes)
-      changes/phone/2/try-1: 84 bytes
-      changes/phone/3/try-1: 86 bytes
-      snapshots/laptop/1/phone=1: 90 bytes
-
-*Missing files* are those that the device knows of, from a listing or a gap in the numbers, but hasn't
-read. A report also has *unseen files*, which the device has had no hint of, and *unconfirmed edits*,
-which it hasn't read back from storage, if there are any. Storage is shown as it really is. Titles and
-texts are JSON strings, with escapes for control characters and marks that change the text's direction.
+A report gives each device's notes, and then the files that storage really holds, whatever a listing
+would say. A device's *missing files* are the change files that it knows of, from a listing or a gap in
+the numbers, but hasn't read. The report also gives any *unseen files*, which the device has had no hint
+of, and any *unconfirmed edits*, which it hasn't read back from storage. Titles and texts are JSON
+strings, with escapes for control characters and marks that change the text's direction.
 
 With `--no-sizes`, storage is reported as `storage: 3 files`, and each file by its path, followed by
 `, damaged` if it is. A download that has contents, whole or not, is traced as `-> found`.
 
 ## Merging
-Texts of a note that were written without seeing each other are *rivals*. They merge line by line,
-and the report names their writers.
-
-      "list" = "oat milk\n6 eggs" (merged from laptop, phone)
+Texts of a note that were written without seeing each other are *rivals*. They stay rivals until someone
+who has seen them edits the note. They merge line by line, and the report names their writers, as it
+does in the first run above. An edit survives a deletion that didn't see it.
 
 - **A write** is compared with the text that its device shows, and keeps as many lines as it can.
   Around those it changes lines from the top, and removes or adds the rest.
@@ -117,6 +153,20 @@ are conflicts, too.
 
 NOTES.md says how ties are settled. Files that were written before notes could merge still open.
 
+## Limits for an app that uses these rules
+- **The app has to give a new name to a device that's reinstalled or restored from a backup.
+  Otherwise edits can be lost without warning.** The program doesn't name installs by itself.
+- **Only the devices may write to their storage.** A file name of the right form is believed, and a
+  forged one with a huge number would stop every device that lists it.
+- **A deleted note's title stays in storage for good,** where anyone who can read the storage can read
+  it. Snapshots keep it, without its text, so that an old file can't bring the note back.
+- **Every device has to be updated.** The program from before merging takes today's files for damaged
+  ones. One that merges by older rules reads them, but may show a merge where today's shows a conflict.
+- **Device names should be short.** A snapshot's name grows with each device that has ever sent an
+  edit. With seven UUIDs for names, its last part is 272 bytes, and many file systems stop at 255.
+- **A device that never comes back may leave a torn change file.** That file is reported as missing for
+  good, and every later sync makes three listings and downloads it three times.
+
 ## How it works
 - **A sync** lists the files, reads the new ones, puts the device's edits in its next numbered change
   file, and reads that back. A deletion is an edit like any other.
@@ -126,8 +176,8 @@ NOTES.md says how ties are settled. Files that were written before notes could m
 - **No name is used twice.** A second try gets a new one, so a late or torn upload can't overwrite a
   good file, and a late delete can't hit a newer one.
 - **A compaction** syncs, and puts a snapshot of each device's change files up to the first gap. Its
-  name says how many of them it covers. The device reads it back, compares it with what it meant to
-  write, lists again and deletes what the snapshot supersedes.
+  name says how many of them it covers. The device *verifies* it, by reading it back and comparing it
+  with what it meant to write. It then lists again, and deletes what the snapshot supersedes.
 - **It reuses a snapshot instead,** whoever wrote it, if its sync's last listing names one of exactly
   those change files. Of several it takes the latest generation, and then the author whose name sorts
   last. It then uploads none, but still lists again and deletes what that one supersedes.
@@ -141,12 +191,19 @@ NOTES.md says how ties are settled. Files that were written before notes could m
   seen such a write and doesn't have it, the line has since been changed or removed. So a merge needs
   no old texts or removed lines, and none are kept.
 
-src/device.stet has the rules that a device follows, and does no input or output. src/names.stet and
-src/compaction.stet decide what may be reused or deleted, and src/notes.stet which edits replace
-which. src/comparison.stet and src/lines.stet work out what a write does, src/lineage.stet saves that,
-and src/merging.stet merges rivals. It has src/landmarks.stet check for a dropped line, and
-src/settling.stet for a guessed order. The simulation is in src/storage.stet, src/network.stet and
-src/world.stet.
+## Where the code is
+- src/device.stet has the rules that a device follows, and does no input or output. src/names.stet and
+  src/compaction.stet decide what may be reused or deleted.
+- src/notes.stet decides which version of a note replaces which, and src/views.stet what the user sees.
+- src/writing.stet decides what a write is compared with, and lists the reasons to start afresh.
+  src/comparison.stet and src/lines.stet work out what the write does, and src/lineage.stet saves that.
+- src/merging.stet merges rivals, and lists the reasons for a conflict. It has src/landmarks.stet check
+  for a dropped line, and src/settling.stet for a guessed order.
+- The simulation is in src/storage.stet, src/network.stet and src/world.stet.
+- Nothing in src/proofs/ runs. A module's tests are beside it, src/cases/ has whole scripts with their
+  output, by subject, and the scripts in test/ run the built program.
+
+To check all that follows, run `stet prove --thorough` and then `stet test --thorough --scripts`.
 
 ## What's proved
 ### For every run
@@ -169,12 +226,12 @@ apart from the last, which is in src/proofs/reading.stet.
 - Once a sync has finished reading, the device has read all of the other devices' changes that the
   names in its last listing cover, unless it has had three listings, crashed or given up.
 
-The proofs keep a record that the program doesn't: each edit (src/edits.stet), each change file
-(src/ledger.stet), each request and a sync's listings. src/proofs/runs.stet and
+The proofs keep a record that the program doesn't: each edit (src/proofs/edits.stet), each change file
+(src/proofs/ledger.stet), each request and a sync's listings. src/proofs/runs.stet and
 src/proofs/tracing.stet show that every step keeps the devices and storage in agreement with it.
 
 ### For every call
-Deleting and reusing files:
+#### Deleting and reusing files
 - A device only asks to delete a file that a verified snapshot supersedes. Verifying is a check that's
   made when a snapshot is downloaded: it has to hold exactly the notes that the device has from the
   same change files, though a note's rivals may be in any order.
@@ -186,7 +243,7 @@ Deleting and reusing files:
   generation and then the last author. It supersedes every other file in that listing that a new one
   would. Picking it uses up no generation. That the compaction then goes by it is only tested.
 
-Syncing and editing:
+#### Syncing and editing
 - A listing, a failed request or a file that's not found never changes a device's notes. Nor does
   putting a snapshot, reading it back, checking one for reuse or deleting files.
 - Unless the request fails, each of a sync's listings and downloads brings it nearer the end of its
@@ -198,7 +255,7 @@ Syncing and editing:
 - The list of notes that a report is made from has each note that the device holds a text of, and no
   other. A note that isn't merged has exactly its whole texts, and only texts that differ are merged.
 
-Merging:
+#### Merging
 - A write that's compared leaves each of its lines exactly as it was, or marks it as its own.
 - A merge keeps an addition or a change if some rival has it, unless another has seen it and no longer
   has it. It keeps nothing else.
@@ -214,7 +271,7 @@ Merging:
   They are splitting texts into lines, pairing old lines with new ones, saving which write each line
   came from, giving the merge all of a note's rivals, and joining its lines into a text.
 
-Files:
+#### Files
 - Different files have different paths. Notes that are written to a file read back exactly the same.
 - A file that was cut short never decodes.
 
@@ -232,26 +289,30 @@ things that a device has just done: decoding a reply, and making an edit. In the
 on a report's notes repeat the merge that was just made for it.
 
 ## What's only tested
-- That a file whose bytes were altered is refused.
-- The rest of merging: when a write starts afresh, that a merge's order fits every rival, how it orders
-  lines that no one rival has seen, its writers, and that rivals conflict only when the rules say so.
-- That no line is lost over a whole run, and that devices with the same edits show the same merged text.
-- That old texts and removed lines don't pile up, and that old files still open.
-- The rest of a sync's progress: uploads arrive, whole files get read, and so all devices end up with
-  the same notes. Also how many setbacks a job takes before it gives up.
-- That a compaction writes a snapshot if it has none to reuse, and clears out what it can.
-- That a whole snapshot passes its check, and that a device doesn't download it again to reuse it. So
-  too that one calm compaction leaves at most one file, and that further ones upload nothing.
-- That a sync doesn't list again when it has no need to.
-- Reading scripts, printing reports, the order of notes in them, missing files and storage use.
-- That the simulation has the faults and lags that a script asks for.
+Tests check each of these, and no proof does.
+
+- A file whose bytes were altered is refused.
+- The rest of merging follows the rules above: when a write starts afresh, how a merge orders its lines,
+  which writers it names, and that rivals conflict only when those rules say so.
+- No line is lost over a whole run, and devices with the same edits show the same merged text.
+- Old texts and removed lines don't pile up, and old files still open.
+- Uploads arrive, whole files get read, and so all devices end up with the same notes.
+- A job gives up only after the five setbacks that NOTES.md describes.
+- A compaction writes a snapshot if it has none to reuse, and clears out what it can.
+- A whole snapshot passes its check, and a device doesn't download it again to reuse it.
+- One calm compaction leaves at most one file, and further ones upload nothing.
+- A sync doesn't list again when it has no need to.
+- Scripts are read as described, and reports print the notes in order, with the right missing files and
+  storage use.
+- The simulation has the faults and lags that a script asks for.
 
 src/world.tests makes random runs of three devices, with any titles and texts. After every request, it
-compares the devices and storage with src/model.tests, which shares no code with the program. That
-includes each device's missing files, just when a sync lists again, whether a compaction reuses,
-downloads or puts a snapshot, and each merge, which src/line_model.tests works out from all the edits
-behind it. src/notes.tests compares merges with that model too, on up to five devices whose edits
-arrive out of order.
-src/device.tests tries every order of two compactions' requests, from the ends of their syncs onward,
-and test/large.sh runs 100,000 edits. test/pileup.sh measures storage after 10,000 writes to one note,
-and test/long_notes.sh merges twenty rivals of 2,000 lines.
+compares the devices and storage with three slow models, which share no code with the program.
+src/model.tests says what each device and file should hold, and src/line_model.tests works out each
+merge from all the edits behind it. src/job_model.tests says which files a device is missing, just when
+a sync lists again, and whether a compaction reuses, downloads or puts a snapshot.
+
+src/views.tests compares merges with the models too, on up to five devices whose edits arrive out of
+order. src/device.tests tries every order of two compactions' requests, from the ends of their syncs
+onward. test/large.sh runs 100,000 edits, test/pileup.sh measures storage after 10,000 writes to one
+note, and test/long_notes.sh merges twenty rivals of 2,000 lines.

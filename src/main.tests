@@ -162,9 +162,41 @@ test "a seed always gives the same run" with scenarios {
   })
 }
 
+const first_run: [u8] = embed "../examples/first.txt"
 const race: [u8] = embed "../examples/race.txt"
 const gap: [u8] = embed "../examples/gap.txt"
 const storm: [u8] = embed "../examples/storm.txt"
+
+test "the first example prints what README.md shows" with scenarios {
+  output = """
+    == report at tick 10
+    phone: 1 note
+      "list" = "oat milk\\neggs"
+      unconfirmed edits: "list"
+      missing files: none
+      unseen files: changes/laptop/1
+    laptop: 1 note
+      "list" = "milk\\n6 eggs"
+      missing files: none
+    storage: 3 files, 284 bytes (peak 284 bytes)
+      changes/laptop/1/try-1: 65 bytes, damaged
+      changes/laptop/1/try-2: 130 bytes
+      changes/phone/1/try-1: 89 bytes
+    == report at tick 23
+    phone: 1 note
+      "list" = "oat milk\\n6 eggs" (merged from laptop, phone)
+      missing files: none
+    laptop: 1 note
+      "list" = "oat milk\\n6 eggs" (merged from laptop, phone)
+      missing files: none
+    storage: 1 file, 204 bytes (peak 610 bytes)
+      snapshots/phone/1/laptop=1,phone=2: 204 bytes
+    """
+  with_tool(() => {
+    write_file("script", first_run)
+    expect_output("script", "", output)
+  })
+}
 
 test "every device ends each example with the same notes, in one snapshot" with scenarios {
   (script, line, count) = each(
