@@ -8,14 +8,14 @@ part proofs/authorship, proofs/reading, proofs/reusing, proofs/steps
 
 import ./compaction { Clearing, Verified, is_snapshot_of }
 import ./counts { Counts, Number }
+import ./files
+import ./history { History }
+import ./names { ChangesName, FileId, Name, SnapshotName, is_path_of }
+import ./notes { Notes }
 import ./proofs/edits {
   Edit, are_consistent, are_genuine, are_notes_of, survives_in, what_was_seen_survives,
 }
-import ./files
-import ./history { History }
 import ./proofs/ledger { Ledger, a_good_file_is_genuine, vouching_lasts }
-import ./names { ChangesName, FileId, Name, SnapshotName, is_path_of }
-import ./notes { Notes }
 import ./requests { Reply, Request }
 import ./views
 import ./writing

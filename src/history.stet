@@ -1,8 +1,8 @@
 // What one device has read from storage, and which files it knows that it still lacks.
 import ./counts { Counts, Number }
-import ./proofs/ledger { Ledger, adding_a_file, adding_a_snapshot }
 import ./names { FileId, Name }
 import ./notes { Notes }
+import ./proofs/ledger { Ledger, adding_a_file, adding_a_snapshot }
 
 pub type History {
   // `notes` combines just the change files in `covers`, so the two make an honest snapshot.

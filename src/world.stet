@@ -5,17 +5,17 @@ import ./device {
   Device, Goal, a_reply_loses_no_edit, agreement_lasts, an_edit_is_answered_for,
   an_edit_waits_or_is_confirmed, stays_in_agreement,
 }
+import ./files
+import ./names { FileId, Name, SnapshotName, a_path_has_one_name, has_changes, is_path_of }
+import ./network { Network, Ticks, was_put }
+import ./notes { Notes, Version, copies_are_seen }
 import ./proofs/edits {
   Edit, a_new_edit_fits, are_consistent, are_genuine, edits_stay_consistent,
   just_the_latest_are_held, survives_in, was_made, what_was_seen_survives,
 }
-import ./files
 import ./proofs/ledger {
   Ledger, a_good_file_is_genuine, reading_a_file, vouching_goes_by_name, vouching_lasts,
 }
-import ./names { FileId, Name, SnapshotName, a_path_has_one_name, has_changes, is_path_of }
-import ./network { Network, Ticks, was_put }
-import ./notes { Notes, Version, copies_are_seen }
 import ./report
 import ./requests { Reply, Request }
 import ./script { Command }
