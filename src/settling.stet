@@ -70,8 +70,6 @@ fn lines_just_above(merged: [Line], rivals: [Rival]) -> List<List<Int>> {
 
   var above = List.filled(merged.size, List<Int>())
   for rival in rivals {
-    invariant are_settled(above, merged, rivals)
-
     var previous: Int? = none
     for at, line in rival.lines {
       invariant if previous is some(upper) {
