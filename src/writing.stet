@@ -22,8 +22,9 @@ pub fn next_version(notes: Notes, title: Str, author: Str, take text: Text?) -> 
     if notes.holds(title, held) { result.replaces(held) }
   }
 
+  found: read Note? = notes.by_title.get(title)
   var seen = Counts {}
-  if notes.by_title.get(title) is some(note) {
+  if found is some(note) {
     for version in note.versions { seen.raise_all(version.seen) }
   }
 
@@ -31,15 +32,15 @@ pub fn next_version(notes: Notes, title: Str, author: Str, take text: Text?) -> 
   var next = Version { author, seen, text }
   if next.text is some(written) {
     // A fresh start has no lineage, whatever its reason.
-    next.lineage = lineage_of(notes, title, written, next) catch _ { none }
+    next.lineage = lineage_of(found, written, next) catch _ { none }
   }
 
   next
 }
 
 // Compares the next version's text with the one that's shown, or fails with the reason not to.
-fn lineage_of(notes: Notes, title: Str, text: Str, next: Version) -> Lineage {
-  note = notes.by_title.get(title) else fail Afresh.new_note
+fn lineage_of(found: read Note?, text: Str, next: Version) -> Lineage {
+  note = found else fail Afresh.new_note
   first = note.versions.first() else fail Afresh.new_note
   if lines.is_too_long(text) { fail Afresh.too_long }
   for version in note.versions {

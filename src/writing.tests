@@ -5,7 +5,7 @@ import ./views
 // Why this write would start afresh, or none if it wouldn't.
 fn afresh(notes: Notes, text: Str) -> Afresh? {
   next = next_version(notes, "list", "tablet", text)
-  _ = lineage_of(notes, "list", text, next) catch reason {
+  _ = lineage_of(notes.by_title.get("list"), text, next) catch reason {
     expect next.start() == next.stamp()
     return reason
   }
